@@ -1,0 +1,37 @@
+// Who may do what: a player may do anything with their own games, and nothing with anyone else's.
+// Handlers look inside rows only through these functions.
+import server/http
+import server/private_rows { Private, Reader }
+import server/saved_state { Tx }
+import ./game { Game }
+import ./state { State }
+
+// Who is asking. The field is private, so that handlers can't read a row themselves.
+pub check Viewer { reader: Reader }
+
+pub fn viewer_for(caller: http.SignedIn<Text>) -> Viewer {
+  claim result.reader.owner == caller.id
+
+  Viewer { reader: private_rows.read_as(caller.id) }
+}
+
+// Who a change is for, which a handler can't set.
+pub fn writer_for(tx: Tx) -> Viewer {
+  claim result.reader.owner == tx.user_id
+
+  Viewer { reader: private_rows.read_as(tx.user_id) }
+}
+
+pub fn Viewer.key(self, game_id: Str) -> (Text, Text) { (@reader.owner, game_id) }
+
+fn Viewer.open<T: Copy>(self, row: Private<T>) -> T {
+  row.read(@reader) else panic("a row is filed under its owner")
+}
+
+// The viewer's games, each with its id.
+pub fn games(state: State, viewer: Viewer) -> List<(Text, Game)> {
+  state.games.all()
+    .under(viewer.reader.owner)
+    .to_list()
+    .map((((_, id), row)) => (id, viewer.open(row)))
+}

@@ -1,0 +1,37 @@
+// The routes that start, list and delete a player's games.
+import json { Json }
+import server/http { Created, Reply, Request, Response, SignedIn }
+import server/private_rows { Private }
+import server/verbs { Verbs }
+import ./access
+import ./game { Game }
+import ./state { database }
+import ./ward { Seed, WardSize }
+
+pub fn add_routes(edit router: http.Router<Text>) {
+  router.write("POST /games", create)
+  router.read("GET /games", list)
+}
+
+data GameView is Json { id: Text, seed: Seed, size: WardSize }
+
+fn game_view(id: Str, game: Game) -> GameView { GameView { id, seed: game.seed, size: game.size } }
+
+data NewGame is Json { seed: Seed? = none, size: WardSize = :medium }
+
+fn create(caller: SignedIn<Text>, request: Request, new: NewGame) -> Response {
+  game = Game { seed: new.seed else Seed(Random.below(1_000_000)), size: new.size }
+  database.write(request, caller, (state, tx) => {
+    id = tx.new_id()
+    state.games.insert(access.writer_for(tx).key(id), Private(tx.user_id, game))
+    Created(game_view(id, game)).respond()
+  })
+}
+
+data GamesView is Json { games: List<GameView> }
+
+fn list(caller: SignedIn<Text>, request: Request) -> GamesView {
+  database.read(request, state => GamesView {
+    games: access.games(state, access.viewer_for(caller)).map(((id, game)) => game_view(id, game)),
+  })
+}

@@ -1,0 +1,41 @@
+// The stored data, and the rules that every change to it follows.
+import server/private_rows { Private }
+import server/saved_state { Tx }
+import server/store
+import ./game { Game }
+
+const max_games = 20
+
+// A game's key is its player and its id.
+pub type State { pub games: store.Table<(Text, Text), Private<Game>> = store.Table() }
+pub State is store.Tables
+
+pub const database = saved_state.Database<State>.new()
+
+// Deletes a removed player's games. The library calls it as that player.
+pub fn State.remove_member(edit self, edit tx: Tx, _member_id: Str) {
+  State { games: _ } = self  // A new table won't compile until it's listed here.
+  _ = @games.remove_range(:under(tx.user_id))
+}
+
+pub State is saved_state.Stored {
+  keeps_members = true
+
+  fn rules(before: State, after: State, edit tx: Tx) {
+    State { games } = after  // A new table won't compile until it's listed here.
+
+    own_games = games.all_changes(before.games, ((player, _), _, row) => is_own(tx, player, row))
+    tx.guard_rule("a player can change only their own games", own_games)
+
+    tx.guard_rule(
+      "a player's games are within the quota",
+      games.count_under(tx.user_id) <= max(max_games, before.games.count_under(tx.user_id)),
+      message: "You have too many games. Delete one first.",
+    )
+  }
+}
+
+// Whether a changed row is filed under whoever made the change, and only they can read it.
+fn is_own<T>(tx: Tx, player: Str, row: Private<T>?) -> Bool {
+  player == tx.user_id and (row is none or row?.owner == player)
+}

@@ -1,0 +1,37 @@
+// These tests break each rule in `State.rules` on purpose. The routes never do, so nothing else
+// would notice if a rule were weakened or removed.
+
+const sample = Game { seed: 1, size: :small }
+
+// Whether the rules let `player` make this edit to a State in which Ann has one game.
+fn is_allowed(player: Str, make_edit: fn(edit State)) -> Bool {
+  var before = State {}
+  add_game(edit before, "ann", 0)
+  var after = copy before, tx = saved_state.fake_tx(player, Moment.epoch())
+  make_edit(edit after)
+  saved_state.run_rules(before, after, edit tx)
+  tx.broken_rule is none
+}
+
+fn add_game(edit state: State, player: Str, number: Int) {
+  state.games.put((player, "{number}"), Private(player, sample))
+}
+
+test "a player can change only their own games" {
+  expect is_allowed("ann", state => state.games.remove(("ann", "0")))
+  expect not is_allowed("bo", state => state.games.remove(("ann", "0")))
+  expect not is_allowed("bo", state => add_game(edit state, "ann", 1))
+  expect not is_allowed("bo", state => state.games.insert(("bo", "1"), Private("ann", sample)))
+}
+
+test "a player has at most 20 games" {
+  expect is_allowed("ann", state => for i in 1..20 { add_game(edit state, "ann", i) })
+  expect not is_allowed("ann", state => for i in 1..21 { add_game(edit state, "ann", i) })
+}
+
+test "a removed player's games are deleted, and nobody else's are" {
+  var state = State {}, tx = saved_state.fake_tx("ann", Moment.epoch())
+  for player in ["ann", "bo"] { add_game(edit state, player, 0) }
+  state.remove_member(edit tx, "ann")
+  expect state.games.all().keys() == [("bo", "0")]
+}
