@@ -1,5 +1,6 @@
 // Who may do what: a player may do anything with their own games, and nothing with anyone else's.
 // Handlers look inside rows only through these functions.
+import error
 import server/http
 import server/private_rows { Private, Reader }
 import server/saved_state { Tx }
@@ -34,4 +35,9 @@ pub fn games(state: State, viewer: Viewer) -> List<(Text, Game)> {
     .under(viewer.reader.owner)
     .to_list()
     .map((((_, id), row)) => (id, viewer.open(row)))
+}
+
+// Someone else's game gets 404, as if it didn't exist.
+pub fn game(state: State, viewer: Viewer, id: Str) -> Game {
+  viewer.open(error.found(state.games.get(viewer.key(id))))
 }

@@ -11,16 +11,20 @@ import ./ward { Seed, WardSize }
 pub fn add_routes(edit router: http.Router<Text>) {
   router.write("POST /games", create)
   router.read("GET /games", list)
+  router.read("GET /games/:id", show)
+  router.write("DELETE /games/:id", delete)
 }
 
 data GameView is Json { id: Text, seed: Seed, size: WardSize }
 
-fn game_view(id: Str, game: Game) -> GameView { GameView { id, seed: game.seed, size: game.size } }
+fn game_view(id: Str, game: Game) -> GameView {
+  GameView { id, seed: game.ward.seed, size: game.ward.size }
+}
 
 data NewGame is Json { seed: Seed? = none, size: WardSize = :medium }
 
 fn create(caller: SignedIn<Text>, request: Request, new: NewGame) -> Response {
-  game = Game { seed: new.seed else Seed(Random.below(1_000_000)), size: new.size }
+  game = Game(new.seed else Seed(Random.below(1_000_000)), new.size)
   database.write(request, caller, (state, tx) => {
     id = tx.new_id()
     state.games.insert(access.writer_for(tx).key(id), Private(tx.user_id, game))
@@ -33,5 +37,18 @@ data GamesView is Json { games: List<GameView> }
 fn list(caller: SignedIn<Text>, request: Request) -> GamesView {
   database.read(request, state => GamesView {
     games: access.games(state, access.viewer_for(caller)).map(((id, game)) => game_view(id, game)),
+  })
+}
+
+fn show(caller: SignedIn<Text>, request: Request, id: Str) -> GameView {
+  database.read(request, state => game_view(id, access.game(state, access.viewer_for(caller), id)))
+}
+
+fn delete(caller: SignedIn<Text>, request: Request, id: Str) -> Response {
+  database.write(request, caller, (state, tx) => {
+    viewer = access.writer_for(tx)
+    _ = access.game(state, viewer, id)  // This fails unless the viewer has such a game.
+    state.games.remove(viewer.key(id))
+    http.empty(204)
   })
 }

@@ -13,6 +13,7 @@ import server/saved_state
 import ./access
 import ./accounts
 import ./games
+import ./planning
 import ./state { database }
 
 // With the claims in access.stet, this says that a saved row can only be read for its player.
@@ -21,6 +22,7 @@ claim never uses private_rows.read_as except [access.viewer_for, access.writer_f
 fn add_routes(edit router: http.Router<Text>) {
   accounts.add_routes(edit router)
   games.add_routes(edit router)
+  planning.add_routes(edit router)
   router.health("/healthz", () => true)
 }
 

@@ -1,4 +1,5 @@
 // These tests run the real server on a simulated network, disk and clock.
+import tasks
 import server/access_test { Customer }
 import server/request_search
 import server/scenarios { TestClient, anonymous, as_user, day, kill, start, wait }
@@ -13,6 +14,11 @@ fn sign_up(name: Str) -> TestClient {
 fn log_in(name: Str) -> TestClient {
   as_user(name)
     .with_login(anonymous().post("/login", "name={name}&password={name}+password", :form))
+}
+
+// Starts a game, and returns its path.
+fn new_game(player: TestClient, options: Str = `{"seed":7,"size":"small"}`) -> Text {
+  "/games/{player.post("/games", options).text_at("id")}"
 }
 
 test "a game is started once for each idempotency key, even across a crash" with scenarios {
@@ -38,8 +44,28 @@ test "a game needs a player, a known size and a seed that's in range" with scena
   })
 }
 
+test "two players who start from one seed get the same ward" with scenarios {
+  with_server(() => {
+    (ann, bo) = (sign_up("ann"), sign_up("bo"))
+    ward = ann.get("{new_game(ann)}/ward")
+    expect ward.int_at("carts") == 2 and ward.int_at("lanes.0.households.0.number") == 1
+    expect bo.get("{new_game(bo)}/ward").body == ward.body
+    expect bo.get("{new_game(bo, `{"seed":8,"size":"small"}`)}/ward").body != ward.body
+  })
+}
+
+test "when two requests delete the same game, only one succeeds" with scenarios {
+  with_server(() => {
+    ann = sign_up("ann")
+    game = new_game(ann)
+    statuses = simulate(only: [], () => tasks.map_index(2, _ => ann.delete(game).status()))
+    expect statuses.has(204) and statuses.has(404) and ann.get(game).status() == 404
+  })
+}
+
 fn set_up_customer(name: Str) -> Customer {
   (player, spare) = (sign_up(name), log_in(name))
+  _ = new_game(player)
   Customer { people: [player], leavers: [(spare, spare.new_request("POST", "/logout", ""))] }
 }
 

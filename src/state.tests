@@ -1,7 +1,7 @@
 // These tests break each rule in `State.rules` on purpose. The routes never do, so nothing else
 // would notice if a rule were weakened or removed.
 
-const sample = Game { seed: 1, size: :small }
+const sample = Game(1, :small)
 
 // Whether the rules let `player` make this edit to a State in which Ann has one game.
 fn is_allowed(player: Str, make_edit: fn(edit State)) -> Bool {

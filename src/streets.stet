@@ -101,3 +101,12 @@ fn Streets.corners_beside(self, place: Place) -> [(Size, Int); 2] {
     }
   }
 }
+
+// A lane's name is its two corners, as in "A1-B1".
+pub fn Streets.name_between(self, from: Size, to: Size) -> Text {
+  "{@corner_name(from)}-{@corner_name(to)}"
+}
+
+pub fn Streets.lane_name(self, lane: Size) -> Text {
+  @name_between(@lanes[lane].from, @lanes[lane].to)
+}
