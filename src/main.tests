@@ -1,4 +1,5 @@
 // These tests run the real server on a simulated network, disk and clock.
+import json
 import tasks
 import server/access_test { Customer }
 import server/request_search
@@ -63,9 +64,44 @@ test "when two requests delete the same game, only one succeeds" with scenarios 
   })
 }
 
+data SentPlan is json.Json { walks: List<List<Text>>, talks: List<Int> }
+
+fn plan_of(player: TestClient, game: Str) -> SentPlan {
+  json.try_decode<SentPlan>(player.get("{game}/plan").body) else panic("that's not a plan")
+}
+
+test "a plan is saved as it was sent, and a refused one changes nothing" with scenarios {
+  with_server(() => {
+    ann = sign_up("ann")
+    game = new_game(ann)
+    var plan = plan_of(ann, game)
+    moved = plan.walks[0].remove(0)
+    left_out = ann.put("{game}/plan", json.encode(plan))
+    expect left_out.status() == 400 and left_out.text_at("error") == "lane_left_out"
+
+    plan.walks[1].push(moved)
+    plan.talks = [1, 9]
+    expect ann.put("{game}/plan", json.encode(plan)).status() == 200
+
+    for (bad, code) in [
+      (SentPlan { ..plan, walks: [plan.walks[0], plan.walks[1] + [moved]] }, "lane_repeated"),
+      (SentPlan { ..plan, walks: [plan.walks[0], ["A1-C3"]] }, "no_such_lane"),
+      (SentPlan { ..plan, walks: [plan.walks[0]] }, "wrong_number_of_walks"),
+      (SentPlan { ..plan, talks: [9999] }, "no_such_household"),
+    ] {
+      refused = ann.put("{game}/plan", json.encode(bad))
+      expect refused.status() == 400 and refused.text_at("error") == code
+    }
+
+    expect ann.put("{game}/plan", json.encode(SentPlan { ..plan, talks: [0] })).status() == 400
+    expect plan_of(ann, game) == plan
+  })
+}
+
 fn set_up_customer(name: Str) -> Customer {
   (player, spare) = (sign_up(name), log_in(name))
-  _ = new_game(player)
+  game = new_game(player)
+  _ = player.put("{game}/plan", json.encode(SentPlan { ..plan_of(player, game), talks: [1, 2] }))
   Customer { people: [player], leavers: [(spare, spare.new_request("POST", "/logout", ""))] }
 }
 

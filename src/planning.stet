@@ -1,15 +1,23 @@
 // The routes for studying a ward and planning its walks.
 //
 // Players number carts and households from 1, and the game's own lists count from 0.
+import error
 import json { Json }
-import server/http { Request, SignedIn }
+import server/http { Request, Response, SignedIn }
+import server/private_rows { Private }
 import server/verbs { Verbs }
 import ./access
 import ./clock { shift_end, shift_start, time_text }
+import ./game { Game }
+import ./plan { Leg, PlanError }
 import ./state { database }
 import ./ward { early_leaving_time, late_opening_time, LaneKind, Routine, Ward }
 
-pub fn add_routes(edit router: http.Router<Text>) { router.read("GET /games/:id/ward", show_ward) }
+pub fn add_routes(edit router: http.Router<Text>) {
+  router.read("GET /games/:id/ward", show_ward)
+  router.read("GET /games/:id/plan", show_plan)
+  router.write("PUT /games/:id/plan", set_plan)
+}
 
 data WardView is Json { transfer_point: Text, carts: Int, shift: Text, lanes: List<LaneView> }
 data LaneView { name: Text, kind: LaneKind, metres: Int, households: List<DoorView> }
@@ -52,4 +60,62 @@ fn hours_at_home(routine: Routine) -> Text {
     :leaves_early => "until {time_text(early_leaving_time)}"
     :opens_late => "from {time_text(late_opening_time)}"
   }
+}
+
+type Number = Size where it >= 1
+
+// A player can edit what they get, and send it back.
+data PlanView is Json { walks: List<List<Text>>, talks: List<Number> = [] }
+
+fn plan_view(game: Game) -> PlanView {
+  PlanView {
+    walks: game.plan.walks.map(walk => walk.map(leg => leg.name(game.ward.streets))),
+    talks: game.plan.talks.map(household => Number(household + 1)),
+  }
+}
+
+fn show_plan(caller: SignedIn<Text>, request: Request, id: Str) -> PlanView {
+  database.read(request, state => plan_view(access.game(state, access.viewer_for(caller), id)))
+}
+
+fn set_plan(caller: SignedIn<Text>, request: Request, id: Str, wanted: PlanView) -> Response {
+  database.write(request, caller, (state, tx) => {
+    viewer = access.writer_for(tx)
+    var game = access.game(state, viewer, id)
+    walks = read_walks(game.ward, wanted.walks)
+    game.replan(walks, wanted.talks.map(number => Size(number - 1))) catch e {
+      return refusal(game.ward, e)
+    }
+
+    state.games.put(viewer.key(id), Private(tx.user_id, game))
+    http.json_of(200, plan_view(game))
+  })
+}
+
+fn read_walks(ward: Ward, named: [List<Text>]) -> List<List<Leg>> {
+  List.filled_by(named.size, cart => List.filled_by(named[cart].size, at => {
+    Leg.named(ward.streets, named[cart][at]) else fail error.bad_request(
+      "Lane {at + 1} of walk {cart + 1} isn't in this ward.",
+      code: "no_such_lane",
+    )
+  }))
+}
+
+// This has the shape of the server's other errors, whose messages can't hold a lane's name.
+data Refusal is Json { error: Text, message: Text }
+
+fn refusal(ward: Ward, problem: PlanError) -> Response {
+  (code, message) = match problem {
+    :wrong_number_of_walks => (
+      "wrong_number_of_walks",
+      "Give each of the {ward.size.carts} carts a walk, even an empty one.",
+    )
+    :no_such_lane => ("no_such_lane", "A lane isn't in this ward.")
+    :lane_left_out(lane) => ("lane_left_out", "No cart walks {ward.streets.lane_name(lane)}.")
+    :lane_repeated(lane) => ("lane_repeated", "{ward.streets.lane_name(lane)} is planned twice.")
+    :no_such_household =>
+      ("no_such_household", "The households are numbered from 1 to {ward.households.size}.")
+  }
+
+  http.json(400, json.encode(Refusal { error: code, message }))
 }

@@ -1,0 +1,108 @@
+// Which cart walks which lanes, in what order, and where its collector stops to talk.
+import server/store
+import ./streets { Streets }
+import ./ward { Ward }
+
+// One lane of a walk, which goes from the lane's `from` corner unless it's backward.
+pub data Leg { lane: Size, is_backward: Bool = false }
+
+pub fn Leg.entrance(self, streets: Streets) -> Size {
+  if @is_backward { streets.lanes[@lane].to } else { streets.lanes[@lane].from }
+}
+
+pub fn Leg.exit(self, streets: Streets) -> Size {
+  if @is_backward { streets.lanes[@lane].from } else { streets.lanes[@lane].to }
+}
+
+pub fn Leg.name(self, streets: Streets) -> Text {
+  streets.name_between(@entrance(streets), @exit(streets))
+}
+
+// "A1-B1" and "B1-A1" are the same lane, walked in opposite directions.
+pub fn Leg.named(streets: Streets, name: Str) -> Leg? {
+  every_leg(streets).first_where(leg => leg.name(streets) == name)
+}
+
+fn every_leg(streets: Streets) -> List<Leg> {
+  List.filled_by(2 * streets.lanes.size, i => Leg { lane: i / 2, is_backward: i % 2 == 1 })
+}
+
+pub type Plan {
+  pub readonly lane_count: Size,
+  pub readonly walks: List<List<Leg>>,  // one for each cart
+  pub readonly talks: List<Size>,       // households, in order of their indexes
+}
+  // Every lane is given to exactly one cart, once.
+  claim every lane in 0..@lane_count {
+    @walks.sum(walk => walk.count(leg => leg.lane == lane)) == 1
+  }
+
+pub Plan is store.Row
+pub Plan is Equal
+
+pub type PlanError =
+  | wrong_number_of_walks
+  | no_such_lane
+  | lane_left_out(Size)
+  | lane_repeated(Size)
+  | no_such_household
+
+pub fn Plan.new(ward: Ward, take walks: List<List<Leg>>, talks: [Size]) -> Plan {
+  claim succeeds == is_workable(ward, old walks, talks)
+  claim if succeeds {
+    result.walks == old walks and result.lane_count == ward.streets.lanes.size
+  }
+
+  lane_count = ward.streets.lanes.size
+  if walks.size != ward.size.carts { fail PlanError.wrong_number_of_walks }
+  if walks.any(walk => walk.any(leg => leg.lane >= lane_count)) { fail PlanError.no_such_lane }
+  if talks.any(household => household >= ward.households.size) { fail PlanError.no_such_household }
+  for lane in 0..lane_count {
+    times = walks.sum(walk => walk.count(leg => leg.lane == lane))
+    if times == 0 { fail PlanError.lane_left_out(lane) }
+    if times > 1 { fail PlanError.lane_repeated(lane) }
+  }
+
+  Plan { lane_count, walks, talks: Set.of(talks).keys().sorted() }
+}
+
+spec fn is_workable(ward: Ward, walks: [List<Leg>], talks: [Size]) -> Bool {
+  walks.size == ward.size.carts
+    and every walk in walks {
+      every leg in walk { leg.lane < ward.streets.lanes.size }
+    }
+    and every household in talks { household < ward.households.size }
+    and every lane in 0..ward.streets.lanes.size {
+      walks.sum(walk => walk.count(leg => leg.lane == lane)) == 1
+    }
+}
+
+// The plan that the last coordinator left behind. It gives each cart a strip of the ward, and
+// always goes on to the nearest lane, with no thought for when people are home and no talks.
+pub fn Plan.inherited(ward: Ward) -> Plan {
+  streets = ward.streets
+  west_to_east = List
+    .filled_by(streets.lanes.size, lane => Size(lane))
+    .sorted_by(lane => streets.lanes[lane].from % streets.columns)
+  walks = List.filled_by(ward.size.carts, cart => {
+    first = west_to_east.size * cart / ward.size.carts
+    end = west_to_east.size * (cart + 1) / ward.size.carts
+    nearest_first(streets, west_to_east[first..end])
+  })
+
+  Plan(ward, walks, []) catch _ { panic("the strips cover the ward") }
+}
+
+// A walk from the transfer point that always takes the nearest lane that's left.
+pub fn nearest_first(streets: Streets, lanes: [Size]) -> List<Leg> {
+  var left = every_leg(streets).filter(leg => lanes.has(leg.lane))
+  var walk = List<Leg>(), corner = streets.transfer_corner
+  while left.min_by(leg => streets.distance(:corner(corner), :corner(leg.entrance(streets))))
+      is some(next) {
+    walk.push(next)
+    corner = next.exit(streets)
+    left.retain(leg => leg.lane != next.lane)
+  }
+
+  walk
+}

@@ -1,0 +1,37 @@
+import ./ward { Seed, WardSize }
+
+const sample = Ward.invent(7, :small)
+
+fn all_lanes() -> List<Leg> {
+  List.filled_by(sample.streets.lanes.size, lane => Leg { lane })
+}
+
+test "a plan has a walk for each cart, and each lane once" {
+  lanes = all_lanes()
+  expect Plan(sample, [lanes, []], []).walks == [lanes, []]
+  expect Plan(sample, [lanes], []) fails :wrong_number_of_walks
+  expect Plan(sample, [copy lanes[1..], []], []) fails :lane_left_out(0)
+  expect Plan(sample, [lanes, [Leg { lane: 3, is_backward: true }]], []) fails :lane_repeated(3)
+  expect Plan(sample, [lanes, [Leg { lane: lanes.size }]], []) fails :no_such_lane
+}
+
+test "a plan has at most one talk with each household" {
+  expect Plan(sample, [all_lanes(), []], [5, 2, 5]).talks == [2, 5]
+  expect Plan(sample, [all_lanes(), []], [sample.households.size]) fails :no_such_household
+}
+
+test "a lane is named by its corners, in the order that they're passed" {
+  for lane in 0..sample.streets.lanes.size {
+    (from, to) = sample.streets.lane_name(lane).cut('-')
+    expect Leg.named(sample.streets, sample.streets.lane_name(lane)) == Leg { lane }
+    expect Leg.named(sample.streets, "{to else ""}-{from}") == Leg { lane, is_backward: true }
+  }
+
+  expect Leg.named(sample.streets, each("", "A1", "A1-A1", "A1-B2", "Z9-Z8")) is none
+}
+
+test "the inherited plan shares the lanes evenly" (seed: Seed, size: WardSize) {
+  ward = Ward.invent(seed, size)
+  share = ward.streets.lanes.size / size.carts
+  expect Plan.inherited(ward).walks.all(walk => share <= walk.size <= share + 1)
+}
