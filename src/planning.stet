@@ -9,12 +9,14 @@ import server/verbs { Verbs }
 import ./access
 import ./clock { shift_end, shift_start, time_text }
 import ./game { Game }
+import ./map
 import ./plan { Leg, PlanError }
 import ./state { database }
 import ./ward { early_leaving_time, late_opening_time, LaneKind, Routine, Ward }
 
 pub fn add_routes(edit router: http.Router<Text>) {
   router.read("GET /games/:id/ward", show_ward)
+  router.read("GET /games/:id/map", show_map)
   router.read("GET /games/:id/plan", show_plan)
   router.write("PUT /games/:id/plan", set_plan)
 }
@@ -60,6 +62,15 @@ fn hours_at_home(routine: Routine) -> Text {
     :leaves_early => "until {time_text(early_leaving_time)}"
     :opens_late => "from {time_text(late_opening_time)}"
   }
+}
+
+fn show_map(caller: SignedIn<Text>, request: Request, id: Str) -> Response {
+  drawing = database.read(request, state => {
+    game = access.game(state, access.viewer_for(caller), id)
+    map.draw(game.ward, game.plan)
+  })
+
+  http.text(200, drawing)
 }
 
 type Number = Size where it >= 1
