@@ -1,20 +1,105 @@
-// One player's game.
+// One player's game: a ward, the standing plan, and what the days so far have left behind.
+import random
 import server/store
+import ./bags { Bag }
+import ./habits { Experience, Habit }
+import ./morning { Conditions, Morning }
 import ./plan { Leg, Plan }
+import ./rounds { delivered, experience_of, is_honest, make_rounds, Round, waiting }
 import ./ward { Seed, Ward, WardSize }
 
-pub type Game { pub readonly ward: Ward, pub readonly plan: Plan }
+// A game can go on for 52 weeks. Its days are numbered from 1.
+pub const last_day = 364
+
+pub type Game {
+  pub readonly ward: Ward,
+  pub readonly plan: Plan,
+  pub readonly days_played: Size = 0,
+  pub readonly doorsteps: List<List<Bag>>,  // each household's uncollected bags, oldest first
+  pub readonly habits: List<Habit>,
+}
   claim @plan.lane_count == @ward.streets.lanes.size
+  claim @doorsteps.size == @ward.households.size and @habits.size == @ward.households.size
+  // A bag that's waiting is at the household that filled it.
+  claim every household, doorstep in @doorsteps {
+    every bag in doorstep { bag.household == household }
+  }
+  // Only playing a day moves a bag or changes a habit.
+  claim every method except [play_day] { @doorsteps == old @doorsteps and @habits == old @habits }
 
 pub Game is store.Row
 pub Game is Equal
 
+// The record of one day. It has an experience for each household, and the habit that this left.
+pub data Day {
+  number: Size,
+  conditions: Conditions,
+  rounds: List<Round>,
+  experiences: List<Experience>,
+  habits: List<Habit>,
+}
+
+pub data YearIsOver {}
+
 pub fn Game.new(seed: Seed, size: WardSize) -> Game {
   ward = Ward.invent(seed, size)
-  Game { ward, plan: Plan.inherited(ward) }
+  var rng = random.stream(seed, 0)  // The mornings have the streams from 1 on.
+  Game {
+    ward,
+    plan: Plan.inherited(ward),
+    doorsteps: ward.households.map(_ => List<Bag>()),
+    habits: ward.households.map(_ => Habit {
+      trust: rng.between(20, 50),
+      sorting: rng.between(5, 35),
+    }),
+  }
 }
 
 // The plan stands, day after day, until it's replaced.
 pub fn Game.replan(edit self, take walks: List<List<Leg>>, talks: [Size]) {
   @plan = Plan(@ward, walks, talks)
+}
+
+pub fn Game.is_over(self) -> Bool { @days_played >= last_day }
+
+pub fn Game.next_morning(self) -> Morning { Morning.of(@ward, @days_played + 1) }
+
+pub fn Game.play_day(edit self) -> Day {
+  claim fails == (old @days_played >= 364)
+  claim if fails { identical(self, old self) }
+  claim if succeeds {
+    @days_played == old @days_played + 1 and result.number == @days_played
+  }
+
+  // Every bag, old or new, is either at the transfer point or still waiting.
+  claim if succeeds {
+    every bag: Bag {
+      waiting(bag, @doorsteps) + delivered(bag, result.rounds)
+        == waiting(bag, (old self).next_morning().with_new_bags(old @doorsteps, old @habits))
+    }
+  }
+
+  claim if succeeds {
+    every round in result.rounds { is_honest(round, @ward, result.conditions.weather.pace) }
+  }
+
+  // Each habit moves by what the day's record shows that its own household experienced.
+  claim if succeeds {
+    every household, habit in @habits {
+      result.experiences[household]
+          == experience_of(household, (old self).next_morning(), result.rounds)
+        and habit == (old @habits)[household].after(result.experiences[household])
+    }
+  }
+
+  if @is_over() { fail YearIsOver {} }
+  morning = @next_morning()
+  var doorsteps = morning.with_new_bags(@doorsteps, @habits)
+  rounds = make_rounds(@ward, @plan, morning, edit doorsteps)
+  experiences = List.filled_by(@habits.size, household => experience_of(household, morning, rounds))
+  @habits =
+    List.filled_by(@habits.size, household => @habits[household].after(experiences[household]))
+  @doorsteps = doorsteps
+  @days_played += 1
+  Day { number: @days_played, conditions: morning.conditions, rounds, experiences, habits: @habits }
 }

@@ -53,6 +53,7 @@ pub fn Morning.with_new_bags(self, doorsteps: [List<Bag>], habits: [Habit]) -> L
   claim every household, before in doorsteps {
     result[household].size == before.size + (if @is_away(household) { 0 } else { 1 })
       and result[household][..before.size] == before
+      and every bag in result[household][before.size..] { bag.household == household }
   }
 
   List.filled_by(doorsteps.size, household => match @waste[household] {

@@ -1,0 +1,118 @@
+import random { Rng }
+import ./clock { shift_end, shift_start }
+import ./streets { Place }
+
+// Deals the lanes out at random, so that some carts are overworked and others idle.
+fn Game.replan_at_random(edit self, edit rng: Rng) {
+  var legs =
+    List.filled_by(@ward.streets.lanes.size, lane => Leg { lane, is_backward: rng.below(2) == 0 })
+  rng.shuffle(edit legs)
+  var walks = List.filled(@ward.size.carts, List<Leg>())
+  busy_carts = rng.between(1, walks.size)
+  for leg in legs { walks[rng.below(busy_carts)].push(leg) }
+  @replan(walks, List.filled_by(rng.below(20), _ => Size(rng.below(@habits.size))))
+}
+
+// Follows a cart as an inspector would, from the day's record and the bags that it delivered. Every
+// knock and trip has to be at just the time that the README's rules give, with the right load.
+fn inspect_round(ward: Ward, walk: [Leg], round: Round, pace: Int) {
+  streets = ward.streets
+  shed = streets.transfer_point()
+  var places = List<(Place, Int?)>()
+  for leg in walk {
+    lane = streets.lanes[leg.lane]
+    var along: List<(Place, Int?)> = [(:corner(lane.from), none)]
+    for index, household in ward.households {
+      if household.lane == leg.lane { along.push((:along(leg.lane, household.metres), index)) }
+    }
+
+    along.push((:corner(lane.to), none))
+    places.append(if leg.is_backward { along.reversed() } else { along })
+  }
+
+  var here = shed, time = shift_start, load = 0, visits = 0, trips = List<Int>()
+  for (place, door) in places {
+    if time >= shift_end { break }
+    time += (streets.distance(here, place) * pace + 99) / 100
+    here = place
+    household = door else continue
+    visit = round.visits[visits]
+    visits += 1
+    expect visit.household == household and visit.at == time
+    time += 45
+    bags = round.delivered.filter(bag => bag.household == household)
+    for bag in bags {
+      if load + bag.wet + bag.dry > 40_000 {
+        expect time < shift_end
+        time += (2 * streets.distance(here, shed) * pace + 99) / 100 + 300
+        trips.push(load)
+        load = 0
+      }
+
+      load += bag.wet + bag.dry
+    }
+
+    expect visit.bags == bags.size and visit.load == load
+    if visit.outcome is :talked { time += 240 }
+  }
+
+  time += (streets.distance(here, shed) * pace + 99) / 100
+  if load > 0 {
+    time += 300
+    trips.push(load)
+  }
+
+  expect visits == round.visits.size and time == round.ended
+  expect trips == round.trips.map(trip => trip.grams)
+}
+
+// Checks one household's day, from its side of the door.
+fn inspect_household(before: Game, after: Game, day: Day, household: Size) {
+  is_here = before.next_morning().waste[household] is not none
+  visits = day.rounds.flat_map(round => round.visits.filter(visit => visit.household == household))
+  taken = day.rounds.flat_map(round => round.delivered.filter(bag => bag.household == household))
+  left = after.doorsteps[household]
+  expect visits.size <= 1
+  expect (taken + left).map(bag => bag.day)
+    == before.doorsteps[household].map(bag => bag.day)
+      + if is_here { [Int(day.number)] } else { [] }
+
+  routine = before.ward.households[household].routine
+  answered = visits.filter(visit => is_here and routine.is_in_at(visit.at))
+  if answered.is_empty() { expect taken.is_empty() }
+  expected: Experience = match (is_here, visits.first(), answered.is_empty()) {
+    (false, _, _) => :away
+    (true, none, _) => :missed
+    (true, some(_), true) => :out
+    (true, some(visit), false) => if left.is_empty() {
+      :collected(visit.at, before.plan.talks.has(household))
+    } else {
+      :missed
+    }
+  }
+
+  expect day.experiences[household] == expected
+  expect after.habits[household] == before.habits[household].after(expected)
+}
+
+test "every day passes inspection, whatever the plan" (seed: Seed) {
+  var game = Game(seed, :small), rng = random.new(seed)
+  for _ in 0..12 {
+    if rng.below(4) == 0 { game.replan_at_random(edit rng) }
+    before = game
+    day = game.play_day()
+    for cart, round in day.rounds {
+      walk = if day.conditions.absent_cart == cart { List<Leg>() } else { game.plan.walks[cart] }
+      inspect_round(game.ward, walk, round, if day.conditions.weather is :rain { 200 } else { 150 })
+    }
+
+    for household in 0..game.habits.size { inspect_household(before, game, day, household) }
+  }
+}
+
+test "a game ends after 52 weeks" {
+  var game = Game(7, :small)
+  for number in 1..=364 { expect game.play_day().number == number }
+  expect game.is_over()
+  expect game.play_day() fails YearIsOver {}
+}
