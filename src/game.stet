@@ -6,6 +6,7 @@ import ./habits { Experience, Habit }
 import ./morning { Conditions, Morning }
 import ./plan { Leg, Plan }
 import ./rounds { delivered, experience_of, is_honest, make_rounds, Round, waiting }
+import ./tally { Tally }
 import ./ward { Seed, Ward, WardSize }
 
 // A game can go on for 52 weeks. Its days are numbered from 1.
@@ -14,9 +15,9 @@ pub const last_day = 364
 pub type Game {
   pub readonly ward: Ward,
   pub readonly plan: Plan,
-  pub readonly days_played: Size = 0,
   pub readonly doorsteps: List<List<Bag>>,  // each household's uncollected bags, oldest first
   pub readonly habits: List<Habit>,
+  pub readonly books: List<List<Tally>> = [],  // for each day played, a tally for each cart
 }
   claim @plan.lane_count == @ward.streets.lanes.size
   claim @doorsteps.size == @ward.households.size and @habits.size == @ward.households.size
@@ -24,8 +25,10 @@ pub type Game {
   claim every household, doorstep in @doorsteps {
     every bag in doorstep { bag.household == household }
   }
-  // Only playing a day moves a bag or changes a habit.
-  claim every method except [play_day] { @doorsteps == old @doorsteps and @habits == old @habits }
+  // Only playing a day moves a bag, changes a habit or writes in the books.
+  claim every method except [play_day] {
+    @doorsteps == old @doorsteps and @habits == old @habits and @books == old @books
+  }
 
 pub Game is store.Row
 pub Game is Equal
@@ -37,6 +40,7 @@ pub data Day {
   rounds: List<Round>,
   experiences: List<Experience>,
   habits: List<Habit>,
+  tallies: List<Tally>,
 }
 
 pub data YearIsOver {}
@@ -60,15 +64,17 @@ pub fn Game.replan(edit self, take walks: List<List<Leg>>, talks: [Size]) {
   @plan = Plan(@ward, walks, talks)
 }
 
-pub fn Game.is_over(self) -> Bool { @days_played >= last_day }
+pub fn Game.days_played(self) -> Size { @books.size }
 
-pub fn Game.next_morning(self) -> Morning { Morning.of(@ward, @days_played + 1) }
+pub fn Game.is_over(self) -> Bool { @days_played() >= last_day }
+
+pub fn Game.next_morning(self) -> Morning { Morning.of(@ward, @days_played() + 1) }
 
 pub fn Game.play_day(edit self) -> Day {
-  claim fails == (old @days_played >= 364)
+  claim fails == ((old @books).size >= 364)
   claim if fails { identical(self, old self) }
   claim if succeeds {
-    @days_played == old @days_played + 1 and result.number == @days_played
+    @days_played() == (old @books).size + 1 and result.number == @days_played()
   }
 
   // Every bag, old or new, is either at the transfer point or still waiting.
@@ -100,6 +106,22 @@ pub fn Game.play_day(edit self) -> Day {
   @habits =
     List.filled_by(@habits.size, household => @habits[household].after(experiences[household]))
   @doorsteps = doorsteps
-  @days_played += 1
-  Day { number: @days_played, conditions: morning.conditions, rounds, experiences, habits: @habits }
+  tallies = List.filled_by(
+    rounds.size,
+    cart => Tally.of(rounds[cart], @served_by(cart).map(household => experiences[household])),
+  )
+  @books.push(tallies)
+  Day {
+    number: @days_played(),
+    conditions: morning.conditions,
+    rounds,
+    experiences,
+    habits: @habits,
+    tallies,
+  }
+}
+
+// The households on a cart's lanes.
+fn Game.served_by(self, cart: Size) -> List<Size> {
+  @plan.walks[cart].flat_map(leg => @ward.households_on(leg.lane))
 }

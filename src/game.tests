@@ -107,6 +107,13 @@ test "every day passes inspection, whatever the plan" (seed: Seed) {
     }
 
     for household in 0..game.habits.size { inspect_household(before, game, day, household) }
+
+    // The books count each household that was here once, and charge those whose doorsteps are
+    // clear.
+    books = tally.total(day.tallies)
+    here = List.filled_by(game.habits.size, i => i).filter(i => day.experiences[i] is not :away)
+    expect books.collected + books.out + books.missed == here.size
+    expect books.fees.units == 300 * here.count(household => game.doorsteps[household].is_empty())
   }
 }
 

@@ -1,0 +1,90 @@
+// The cooperative's books: what a round earned and cost, and the totals of many rounds.
+import ./bags { Bag, weight }
+import ./clock { Seconds, shift_start }
+import ./habits { Experience }
+import ./rounds { Round }
+
+pub type Rupees = Decimal(2)
+
+const fee: Rupees = 3  // for each day that a household hands over its bags
+
+// Dry waste that has lain in a mixed bag is soiled, and sells for less.
+const clean_paise_per_kg = 1_200
+const soiled_paise_per_kg = 500
+
+const separating_seconds_per_kg = 40
+
+// `collected`, `out` and `missed` count households' days, and leave out those who were away.
+pub data Tally {
+  collected: Int = 0,
+  out: Int = 0,
+  missed: Int = 0,
+  talks: Int = 0,
+  sorted_grams: Int = 0,
+  mixed_grams: Int = 0,
+  fees: Rupees = 0,
+  recycling_income: Rupees = 0,
+  separating_time: Seconds = 0,
+  round_time: Seconds = 0,
+  trips: Int = 0,
+  trip_time: Seconds = 0,
+  metres: Int = 0,
+}
+
+// `experiences` are those of the households on this cart's lanes.
+pub fn Tally.of(round: Round, experiences: [Experience]) -> Tally {
+  // Only a household that handed over its bags pays, and all that was delivered is weighed once.
+  claim result.fees.units == 300 * experiences.count(experience => experience is :collected(_, _))
+  claim result.sorted_grams + result.mixed_grams == round.delivered.sum(bag => bag.wet + bag.dry)
+  claim if round.delivered.all(bag => bag.is_sorted) { result.separating_time == 0 }
+
+  sorted = round.delivered.filter(bag => bag.is_sorted)
+  mixed = round.delivered.filter(bag => not bag.is_sorted)
+  collected = experiences.count(experience => experience is :collected(_, _))
+  Tally {
+    collected,
+    out: experiences.count(experience => experience is :out),
+    missed: experiences.count(experience => experience is :missed),
+    talks: experiences.count(experience => experience is :collected(_, true)),
+    sorted_grams: weight(sorted),
+    mixed_grams: weight(mixed),
+    fees: fee * collected,
+    recycling_income: sale(sorted, clean_paise_per_kg) + sale(mixed, soiled_paise_per_kg),
+    separating_time: (weight(mixed) * separating_seconds_per_kg).ceil_div(1_000),
+    round_time: round.ended - shift_start,
+    trips: round.trips.size,
+    trip_time: round.trips.sum(trip => trip.ended - trip.began),
+    metres: round.metres,
+  }
+}
+
+// The scrap dealer buys only the dry waste, and rounds down to the paisa.
+fn sale(bags: [Bag], paise_per_kg: Int) -> Rupees {
+  Rupees.units(bags.sum(bag => Int(bag.dry)) * paise_per_kg / 1_000)
+}
+
+pub fn total(tallies: [Tally]) -> Tally {
+  Tally {
+    collected: tallies.sum(tally => tally.collected),
+    out: tallies.sum(tally => tally.out),
+    missed: tallies.sum(tally => tally.missed),
+    talks: tallies.sum(tally => tally.talks),
+    sorted_grams: tallies.sum(tally => tally.sorted_grams),
+    mixed_grams: tallies.sum(tally => tally.mixed_grams),
+    fees: tallies.sum(tally => tally.fees),
+    recycling_income: tallies.sum(tally => tally.recycling_income),
+    separating_time: tallies.sum(tally => tally.separating_time),
+    round_time: tallies.sum(tally => tally.round_time),
+    trips: tallies.sum(tally => tally.trips),
+    trip_time: tallies.sum(tally => tally.trip_time),
+    metres: tallies.sum(tally => tally.metres),
+  }
+}
+
+// These two round down, and are none if there was nothing to count.
+pub fn Tally.sorted_percent(self) -> Int? { percent(@sorted_grams, @sorted_grams + @mixed_grams) }
+pub fn Tally.served_percent(self) -> Int? { percent(@collected, @collected + @out + @missed) }
+
+fn percent(part: Int, whole: Int) -> Int? {
+  if whole == 0 { none } else { 100 * part / whole }
+}
