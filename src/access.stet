@@ -4,7 +4,7 @@ import error
 import server/http
 import server/private_rows { Private, Reader }
 import server/saved_state { Tx }
-import ./game { Game }
+import ./game { Day, Game }
 import ./state { State }
 
 // Who is asking. The field is private, so that handlers can't read a row themselves.
@@ -40,4 +40,8 @@ pub fn games(state: State, viewer: Viewer) -> List<(Text, Game)> {
 // Someone else's game gets 404, as if it didn't exist.
 pub fn game(state: State, viewer: Viewer, id: Str) -> Game {
   viewer.open(error.found(state.games.get(viewer.key(id))))
+}
+
+pub fn day(state: State, viewer: Viewer, game_id: Str, number: Int) -> Day {
+  viewer.open(error.found(state.days.get((viewer.reader.owner, game_id, number))))
 }

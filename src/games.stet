@@ -6,6 +6,7 @@ import server/verbs { Verbs }
 import ./access
 import ./game { Game }
 import ./state { database }
+import ./views { MorningView }
 import ./ward { Seed, WardSize }
 
 pub fn add_routes(edit router: http.Router<Text>) {
@@ -15,10 +16,23 @@ pub fn add_routes(edit router: http.Router<Text>) {
   router.write("DELETE /games/:id", delete)
 }
 
-data GameView is Json { id: Text, seed: Seed, size: WardSize }
+// `next_morning` is none once the game is over.
+data GameView { id: Text, seed: Seed, size: WardSize, days_played: Int, next_morning: MorningView? }
+GameView is Json { writes_null = true }
 
 fn game_view(id: Str, game: Game) -> GameView {
-  GameView { id, seed: game.ward.seed, size: game.ward.size }
+  morning = game.next_morning()
+  GameView {
+    id,
+    seed: game.ward.seed,
+    size: game.ward.size,
+    days_played: game.days_played(),
+    next_morning: if game.is_over() {
+      none
+    } else {
+      views.morning_view(morning.day, morning.conditions)
+    },
+  }
 }
 
 data NewGame is Json { seed: Seed? = none, size: WardSize = :medium }
@@ -48,7 +62,7 @@ fn delete(caller: SignedIn<Text>, request: Request, id: Str) -> Response {
   database.write(request, caller, (state, tx) => {
     viewer = access.writer_for(tx)
     _ = access.game(state, viewer, id)  // This fails unless the viewer has such a game.
-    state.games.remove(viewer.key(id))
+    state.remove_game(tx.user_id, id)
     http.empty(204)
   })
 }

@@ -3,7 +3,7 @@ import json
 import tasks
 import server/access_test { Customer }
 import server/request_search
-import server/scenarios { TestClient, anonymous, as_user, day, kill, start, wait }
+import server/scenarios { Reply, TestClient, anonymous, as_user, day, kill, start, wait }
 import server/two_worlds
 
 fn with_server(scenario: fn()) { scenarios.run(main, scenario) }
@@ -98,10 +98,65 @@ test "a plan is saved as it was sent, and a refused one changes nothing" with sc
   })
 }
 
+test "a day follows the saved plan, and its log can be read afterward" with scenarios {
+  with_server(() => {
+    ann = sign_up("ann")
+    game = new_game(ann)
+    walks = plan_of(ann, game).walks
+    plan = SentPlan { walks: [[], walks[0] + walks[1]], talks: [] }
+    expect ann.put("{game}/plan", json.encode(plan)).status() == 200
+    expect ann.get("{game}/log?day=1").status() == 404
+
+    forecast = ann.get(game).json_at("next_morning")
+    played = ann.post("{game}/days", "")
+    expect played.status() == 201 and played.json_at("morning") == forecast
+    expect played.int_at("total.missed") > 0  // One cart can't cover the ward in a morning.
+
+    log = ann.get("{game}/log?day=1")
+    expect log.json_at("total") == played.json_at("total")
+    expect log.int_at("carts.0.visits.size") == 0 and log.int_at("carts.1.trips.size") > 1
+    expect log.json_at("carts.1.figures") == log.json_at("total")
+    expect ann.get("{game}/log").body == log.body
+    expect ann.get(game).int_at("next_morning.day") == 2
+    expect ann.get("{game}/log?day={each(-1, 0, 2)}").status() == 404
+  })
+}
+
+test "days that are asked for at once are played one after another" with scenarios {
+  with_server(() => {
+    ann = sign_up("ann")
+    (raced, calm) = (new_game(ann), new_game(ann))
+    replies = simulate(only: [], () => tasks.map_index(3, _ => ann.post("{raced}/days", "").body))
+    for _ in 0..3 { expect replies.has(ann.post("{calm}/days", "").body) }
+  })
+}
+
+fn play_once(player: TestClient, game: Str, key: Int) -> Reply {
+  player.with_header("idempotency-key", "key-{key}").post("{game}/days", "")
+}
+
+// This runs many times, each with a different crash, power loss or disk fault inside `simulate`.
+test "whatever fails, a played day is kept and a retry doesn't play another" with scenarios {
+  with_server(() => {
+    ann = sign_up("ann")
+    game = new_game(ann)
+    for reply in simulate(() => tasks.map_index(2, key => play_once(ann, game, key))) {
+      if reply.end is :status(201) {
+        log = ann.get("{game}/log?day={reply.int_at("morning.day")}")
+        expect log.json_at("total") == reply.json_at("total")
+      }
+    }
+
+    for key in 0..2 { expect play_once(ann, game, key).status() == 201 }
+    expect ann.get(game).int_at("days_played") == 2
+  })
+}
+
 fn set_up_customer(name: Str) -> Customer {
   (player, spare) = (sign_up(name), log_in(name))
   game = new_game(player)
   _ = player.put("{game}/plan", json.encode(SentPlan { ..plan_of(player, game), talks: [1, 2] }))
+  _ = player.post("{game}/days", "")
   Customer { people: [player], leavers: [(spare, spare.new_request("POST", "/logout", ""))] }
 }
 
@@ -115,10 +170,16 @@ test "no sequence of requests breaks a rule" (seed: request_search.Seed) with sc
   request_search.run(with_server, seed, set_up_customer)
 }
 
-test "nobody else can tell that Ann has a game" with scenarios {
+test "nobody else can tell that Ann has a game, or has played a day" with scenarios {
+  is_playing = each(false, true)
   two_worlds.run(with_server, worlds => {
-    (ann, bo) = (set_up_customer("ann").people[0], set_up_customer("bo").people[0])
-    _ = worlds.secretly(owner: ann, outsiders: [bo, anonymous()], () => ann.post("/games", `{}`))
+    (ann, bo) = (sign_up("ann"), sign_up("bo"))
+    plan = json.encode(plan_of(bo, new_game(bo)))
+    path = if is_playing { "{new_game(ann)}/days" } else { "/games" }
+    secret = worlds.secretly(owner: ann, outsiders: [bo, anonymous()], () => ann.post(path, `{}`))
+    game = if is_playing { copy path.trim_suffix("/days") } else { "/games/{secret.text_at("id")}" }
+    expect bo.put("{game}/plan", plan).status() == 404
+      and bo.get("{game}/log?day=1").status() == 404
   })
 }
 

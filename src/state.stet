@@ -2,30 +2,47 @@
 import server/private_rows { Private }
 import server/saved_state { Tx }
 import server/store
-import ./game { Game }
+import ./game { Day, Game }
 
 const max_games = 20
 
-// A game's key is its player and its id.
-pub type State { pub games: store.Table<(Text, Text), Private<Game>> = store.Table() }
+// A game's key is its player and its id, and a day's key adds its number. The days' records are
+// large and seldom read, so they aren't kept in memory.
+pub type State {
+  pub games: store.Table<(Text, Text), Private<Game>> = store.Table(),
+  pub days: store.Table<(Text, Text, Int), Private<Day>, store.OnDisk> = store.Table(),
+}
+
 pub State is store.Tables
 
 pub const database = saved_state.Database<State>.new()
 
+pub fn State.remove_game(edit self, player: Str, id: Str) {
+  @games.remove((player, id))
+  for key in @days.keys_in(:under((player, id))) { @days.remove(key) }
+}
+
 // Deletes a removed player's games. The library calls it as that player.
 pub fn State.remove_member(edit self, edit tx: Tx, _member_id: Str) {
-  State { games: _ } = self  // A new table won't compile until it's listed here.
-  _ = @games.remove_range(:under(tx.user_id))
+  State { games: _, days: _ } = self  // A new table won't compile until it's listed here.
+  for (player, id) in @games.keys_in(:under(tx.user_id)) { @remove_game(player, id) }
 }
 
 pub State is saved_state.Stored {
   keeps_members = true
 
   fn rules(before: State, after: State, edit tx: Tx) {
-    State { games } = after  // A new table won't compile until it's listed here.
+    State { games, days } = after  // A new table won't compile until it's listed here.
 
     own_games = games.all_changes(before.games, ((player, _), _, row) => is_own(tx, player, row))
-    tx.guard_rule("a player can change only their own games", own_games)
+    own_days = days.all_changes(before.days, ((player, _, _), _, row) => is_own(tx, player, row))
+    tx.guard_rule("a player can change only their own games", own_games and own_days)
+
+    history_stands = days.all_changes(
+      before.days,
+      ((player, id, _), was, _) => was is none or not games.has((player, id)),
+    )
+    tx.guard_rule("a played day stands for as long as its game does", history_stands)
 
     tx.guard_rule(
       "a player's games are within the quota",

@@ -3,10 +3,17 @@
 
 const sample = Game(1, :small)
 
-// Whether the rules let `player` make this edit to a State in which Ann has one game.
+fn first_day() -> Day {
+  var game = Game(1, :small)
+  game.play_day() catch _ { panic("a new game isn't over") }
+}
+
+// Whether the rules let `player` make this edit to a State in which Ann has played one day of one
+// game.
 fn is_allowed(player: Str, make_edit: fn(edit State)) -> Bool {
   var before = State {}
   add_game(edit before, "ann", 0)
+  add_day(edit before, "ann", 1)
   var after = copy before, tx = saved_state.fake_tx(player, Moment.epoch())
   make_edit(edit after)
   saved_state.run_rules(before, after, edit tx)
@@ -17,11 +24,23 @@ fn add_game(edit state: State, player: Str, number: Int) {
   state.games.put((player, "{number}"), Private(player, sample))
 }
 
+fn add_day(edit state: State, player: Str, number: Int) {
+  state.days.put((player, "0", number), Private(player, first_day()))
+}
+
 test "a player can change only their own games" {
-  expect is_allowed("ann", state => state.games.remove(("ann", "0")))
-  expect not is_allowed("bo", state => state.games.remove(("ann", "0")))
+  expect is_allowed("ann", state => state.remove_game("ann", "0"))
+  expect not is_allowed("bo", state => state.remove_game("ann", "0"))
   expect not is_allowed("bo", state => add_game(edit state, "ann", 1))
   expect not is_allowed("bo", state => state.games.insert(("bo", "1"), Private("ann", sample)))
+  expect not is_allowed("bo", state => add_day(edit state, "ann", 2))
+}
+
+test "a played day stands for as long as its game does" {
+  other = Private("ann", Day { ..first_day(), experiences: [] })
+  expect is_allowed("ann", state => add_day(edit state, "ann", 2))
+  expect not is_allowed("ann", state => state.days.put(("ann", "0", 1), other))
+  expect not is_allowed("ann", state => state.days.remove(("ann", "0", 1)))
 }
 
 test "a player has at most 20 games" {
@@ -31,7 +50,11 @@ test "a player has at most 20 games" {
 
 test "a removed player's games are deleted, and nobody else's are" {
   var state = State {}, tx = saved_state.fake_tx("ann", Moment.epoch())
-  for player in ["ann", "bo"] { add_game(edit state, player, 0) }
+  for player in ["ann", "bo"] {
+    add_game(edit state, player, 0)
+    add_day(edit state, player, 1)
+  }
+
   state.remove_member(edit tx, "ann")
-  expect state.games.all().keys() == [("bo", "0")]
+  expect state.games.all().keys() == [("bo", "0")] and state.days.all().keys() == [("bo", "0", 1)]
 }

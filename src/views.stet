@@ -1,0 +1,125 @@
+// How days and tallies are shown to a player, who numbers carts and households from 1.
+import json { Json }
+import ./clock { hour, Seconds, time_text }
+import ./game { Day }
+import ./morning { Conditions, Weather }
+import ./rounds { Outcome, Round }
+import ./streets { Place, Streets }
+import ./tally { Rupees, Tally }
+
+pub type Kilograms = Decimal(3)
+pub type Hours = Decimal(2)
+
+fn hours(time: Seconds) -> Hours {
+  Hours.from_ratio(time, hour, :half_up) else panic("hundredths of an hour are fewer than seconds")
+}
+
+pub data Figures {
+  fees: Rupees,
+  recycling_income: Rupees,
+  hours_separating: Hours,
+  hours_on_rounds: Hours,
+  hours_on_unloading_trips: Hours,  // part of the hours on rounds
+  unloading_trips: Int,
+  metres_walked: Int,
+  sorted_kg: Kilograms,
+  mixed_kg: Kilograms,
+  sorted_percent: Int?,
+  collected: Int,
+  out: Int,
+  missed: Int,
+  served_percent: Int?,
+  talks: Int,
+}
+
+pub Figures is Json { writes_null = true }
+
+pub fn figures(tally: Tally) -> Figures {
+  Figures {
+    fees: tally.fees,
+    recycling_income: tally.recycling_income,
+    hours_separating: hours(tally.separating_time),
+    hours_on_rounds: hours(tally.round_time),
+    hours_on_unloading_trips: hours(tally.trip_time),
+    unloading_trips: tally.trips,
+    metres_walked: tally.metres,
+    sorted_kg: Kilograms.units(tally.sorted_grams),
+    mixed_kg: Kilograms.units(tally.mixed_grams),
+    sorted_percent: tally.sorted_percent(),
+    collected: tally.collected,
+    out: tally.out,
+    missed: tally.missed,
+    served_percent: tally.served_percent(),
+    talks: tally.talks,
+  }
+}
+
+pub data MorningView { day: Int, weather: Weather, is_festival: Bool, absent_cart: Int? }
+pub MorningView is Json { writes_null = true }
+
+pub fn morning_view(day: Int, conditions: Conditions) -> MorningView {
+  Conditions { weather, is_festival, absent_cart } = conditions
+  MorningView { day, weather, is_festival, absent_cart: absent_cart.map(cart => cart + 1) }
+}
+
+pub data DaySummary is Json { morning: MorningView, total: Figures }
+
+pub fn day_summary(day: Day) -> DaySummary {
+  DaySummary {
+    morning: morning_view(day.number, day.conditions),
+    total: figures(tally.total(day.tallies)),
+  }
+}
+
+pub data DayLog is Json { morning: MorningView, total: Figures, carts: List<RoundView> }
+
+pub data RoundView {
+  cart: Int,
+  back_at: Text,
+  figures: Figures,
+  trips: List<TripView>,
+  visits: List<VisitView>,
+}
+
+pub data TripView { from: Text, began: Text, ended: Text, metres: Int, kg: Kilograms }
+pub data VisitView { household: Int, at: Text, outcome: Outcome, bags: Int, load_kg: Kilograms }
+
+pub fn day_log(streets: Streets, day: Day) -> DayLog {
+  DaySummary { morning, total } = day_summary(day)
+  carts = List.filled_by(
+    day.rounds.size,
+    cart => round_view(streets, cart, day.rounds[cart], day.tallies[cart]),
+  )
+  DayLog { morning, total, carts }
+}
+
+fn round_view(streets: Streets, cart: Size, round: Round, tally: Tally) -> RoundView {
+  RoundView {
+    cart: cart + 1,
+    back_at: time_text(round.ended),
+    figures: figures(tally),
+    trips: round.trips.map(trip => TripView {
+      from: place_name(streets, trip.from),
+      began: time_text(trip.began),
+      ended: time_text(trip.ended),
+      metres: trip.metres,
+      kg: Kilograms.units(trip.grams),
+    }),
+    visits: round.visits.map(visit => VisitView {
+      household: visit.household + 1,
+      at: time_text(visit.at),
+      outcome: visit.outcome,
+      bags: visit.bags,
+      load_kg: Kilograms.units(visit.load),
+    }),
+  }
+}
+
+fn place_name(streets: Streets, place: Place) -> Text {
+  match place {
+    :corner(corner) => streets.corner_name(corner)
+    :along(lane, _) => streets.lane_name(lane)
+  }
+}
+
+expect hours(5_400) == 1.5 and hours(17) == 0 and hours(18) == 0.01
