@@ -8,6 +8,7 @@ import ./plan { Leg, Plan }
 import ./rounds { delivered, experience_of, is_honest, make_rounds, Round, waiting }
 import ./tally { Tally }
 import ./ward { Seed, Ward, WardSize }
+import ./weeks { Week, weeks_in }
 
 // A game can go on for 52 weeks. Its days are numbered from 1.
 pub const last_day = 364
@@ -67,6 +68,8 @@ pub fn Game.replan(edit self, take walks: List<List<Leg>>, talks: [Size]) {
 pub fn Game.days_played(self) -> Size { @books.size }
 
 pub fn Game.is_over(self) -> Bool { @days_played() >= last_day }
+
+pub fn Game.weeks(self) -> List<Week> { weeks_in(@books, @ward.size.carts) }
 
 pub fn Game.next_morning(self) -> Morning { Morning.of(@ward, @days_played() + 1) }
 

@@ -8,6 +8,7 @@ import ./game { Game }
 import ./state { database }
 import ./views { MorningView }
 import ./ward { Seed, WardSize }
+import ./weeks { goal_served_percent, goal_sorted_percent }
 
 pub fn add_routes(edit router: http.Router<Text>) {
   router.write("POST /games", create)
@@ -17,8 +18,19 @@ pub fn add_routes(edit router: http.Router<Text>) {
 }
 
 // `next_morning` is none once the game is over.
-data GameView { id: Text, seed: Seed, size: WardSize, days_played: Int, next_morning: MorningView? }
+data GameView {
+  id: Text,
+  seed: Seed,
+  size: WardSize,
+  days_played: Int,
+  next_morning: MorningView?,
+  goal: GoalView,
+}
+
 GameView is Json { writes_null = true }
+
+data GoalView { sorted_percent: Int, served_percent: Int, met_in_week: Int? }
+GoalView is Json { writes_null = true }
 
 fn game_view(id: Str, game: Game) -> GameView {
   morning = game.next_morning()
@@ -27,6 +39,11 @@ fn game_view(id: Str, game: Game) -> GameView {
     seed: game.ward.seed,
     size: game.ward.size,
     days_played: game.days_played(),
+    goal: GoalView {
+      sorted_percent: goal_sorted_percent,
+      served_percent: goal_served_percent,
+      met_in_week: game.weeks().find_where(week => week.meets_goal()).map(index => index + 1),
+    },
     next_morning: if game.is_over() {
       none
     } else {

@@ -152,6 +152,50 @@ test "whatever fails, a played day is kept and a retry doesn't play another" wit
   })
 }
 
+// Reads a number that has decimal places, without its point.
+fn units_at(reply: Reply, path: Str) -> Int {
+  reply.json_at(path).replace(".", "").to_int() else panic("that's not a number")
+}
+
+test "a weekly report adds up its days, however they were played" with scenarios {
+  with_server(() => {
+    ann = sign_up("ann")
+    (by_day, by_week) = (new_game(ann), new_game(ann))
+    expect ann.get("{by_day}/weeks").int_at("weeks.size") == 0
+    days = List.filled_by(9, _ => ann.post("{by_day}/days", ""))
+    reports = ann.get("{by_day}/weeks")
+    expect reports.int_at("weeks.0.days") == 7 and reports.int_at("weeks.1.days") == 2
+    for figure in ["fees", "recycling_income", "mixed_kg", "missed"] {
+      expect units_at(reports, "weeks.0.total.{figure}")
+        == days[..7].sum(played => units_at(played, "total.{figure}"))
+      expect units_at(reports, "weeks.1.total.{figure}")
+        == days[7..].sum(played => units_at(played, "total.{figure}"))
+    }
+
+    // Separating takes 40 seconds a kilogram, which is an hour for 90.
+    hundredths = units_at(reports, "weeks.0.total.mixed_kg") / 900
+    expect hundredths <= units_at(reports, "weeks.0.total.hours_separating") <= hundredths + 1
+
+    _ = ann.post("{by_week}/days", "")
+    expect ann.post("{by_week}/weeks", "").body == reports.json_at("weeks.0")
+    expect ann.get("{by_week}/log").body == ann.get("{by_day}/log?day=7").body
+  })
+}
+
+test "after 52 weeks a game can be read, but not played" with scenarios {
+  with_server(() => {
+    ann = sign_up("ann")
+    game = new_game(ann)
+    for week in 1..=52 { expect ann.post("{game}/weeks", "").int_at("week") == week }
+    for step in ["days", "weeks"] {
+      expect ann.post("{game}/{step}", "").text_at("error") == "year_is_over"
+    }
+
+    expect ann.get(game).json_at("next_morning") == "null"
+    expect ann.get("{game}/log").int_at("morning.day") == 364
+  })
+}
+
 fn set_up_customer(name: Str) -> Customer {
   (player, spare) = (sign_up(name), log_in(name))
   game = new_game(player)

@@ -1,5 +1,6 @@
 // The routes that play days, and show what happened on them.
 import error
+import json { Json }
 import server/http { Created, Reply, Request, Response, SignedIn }
 import server/private_rows { Private }
 import server/saved_state { Tx }
@@ -7,19 +8,34 @@ import server/verbs { Verbs }
 import ./access
 import ./game { Day, Game, YearIsOver }
 import ./state { database, State }
-import ./views { DayLog }
+import ./views { DayLog, WeekReport }
+import ./weeks { days_per_week }
 
 pub fn add_routes(edit router: http.Router<Text>) {
   router.write("POST /games/:id/days", play_day)
   router.read("GET /games/:id/log", show_log)
+  router.write("POST /games/:id/weeks", play_week)
+  router.read("GET /games/:id/weeks", show_weeks)
 }
 
 fn play_day(caller: SignedIn<Text>, request: Request, id: Str) -> Response {
   database.write(request, caller, (state, tx) => {
     var game = access.game(state, access.writer_for(tx), id)
     day = play(edit game)
+    summary = views.day_summary(day)
     save(edit state, tx, id, game, [day])
-    Created(views.day_summary(day)).respond()
+    Created(summary).respond()
+  })
+}
+
+// Plays what's left of the week under the standing plan.
+fn play_week(caller: SignedIn<Text>, request: Request, id: Str) -> Response {
+  database.write(request, caller, (state, tx) => {
+    var game = access.game(state, access.writer_for(tx), id)
+    days = List.filled_by(days_per_week - game.days_played() % days_per_week, _ => play(edit game))
+    report = views.week_reports(game.weeks()).last() else panic("a week was just played")
+    save(edit state, tx, id, game, days)
+    Created(report).respond()
   })
 }
 
@@ -29,9 +45,9 @@ fn play(edit game: Game) -> Day {
   }
 }
 
-fn save(edit state: State, tx: Tx, id: Str, game: Game, new_days: [Day]) {
+fn save(edit state: State, tx: Tx, id: Str, take game: Game, take new_days: List<Day>) {
   state.games.put((tx.user_id, id), Private(tx.user_id, game))
-  for day in new_days {
+  for day in take new_days {
     state.days.insert((tx.user_id, id, day.number), Private(tx.user_id, day))
   }
 }
@@ -47,5 +63,14 @@ fn show_log(caller: SignedIn<Text>, request: Request, id: Str, which: WhichDay) 
       game.ward.streets,
       access.day(state, viewer, id, which.day else game.days_played()),
     )
+  })
+}
+
+data WeeksView is Json { weeks: List<WeekReport> }
+
+fn show_weeks(caller: SignedIn<Text>, request: Request, id: Str) -> WeeksView {
+  database.read(request, state => {
+    game = access.game(state, access.viewer_for(caller), id)
+    WeeksView { weeks: views.week_reports(game.weeks()) }
   })
 }

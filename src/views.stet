@@ -6,6 +6,7 @@ import ./morning { Conditions, Weather }
 import ./rounds { Outcome, Round }
 import ./streets { Place, Streets }
 import ./tally { Rupees, Tally }
+import ./weeks { Week }
 
 pub type Kilograms = Decimal(3)
 pub type Hours = Decimal(2)
@@ -69,6 +70,24 @@ pub fn day_summary(day: Day) -> DaySummary {
     morning: morning_view(day.number, day.conditions),
     total: figures(tally.total(day.tallies)),
   }
+}
+
+pub data WeekReport is Json {
+  week: Int,
+  days: Int,
+  meets_goal: Bool,
+  total: Figures,
+  carts: List<Figures>,
+}
+
+pub fn week_reports(weeks: [Week]) -> List<WeekReport> {
+  List.filled_by(weeks.size, index => WeekReport {
+    week: index + 1,
+    days: weeks[index].days,
+    meets_goal: weeks[index].meets_goal(),
+    total: figures(tally.total(weeks[index].carts)),
+    carts: weeks[index].carts.map(figures),
+  })
 }
 
 pub data DayLog is Json { morning: MorningView, total: Figures, carts: List<RoundView> }
