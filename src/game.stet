@@ -34,13 +34,13 @@ pub type Game {
 pub Game is store.Row
 pub Game is Equal
 
-// The record of one day. It has an experience for each household, and the habit that this left.
+// The record of one day. It has a round and a tally for each cart, and an experience for each
+// household.
 pub data Day {
   number: Size,
   conditions: Conditions,
   rounds: List<Round>,
   experiences: List<Experience>,
-  habits: List<Habit>,
   tallies: List<Tally>,
 }
 
@@ -114,14 +114,7 @@ pub fn Game.play_day(edit self) -> Day {
     cart => Tally.of(rounds[cart], @served_by(cart).map(household => experiences[household])),
   )
   @books.push(tallies)
-  Day {
-    number: @days_played(),
-    conditions: morning.conditions,
-    rounds,
-    experiences,
-    habits: @habits,
-    tallies,
-  }
+  Day { number: @days_played(), conditions: morning.conditions, rounds, experiences, tallies }
 }
 
 // The households on a cart's lanes.

@@ -196,6 +196,43 @@ test "after 52 weeks a game can be read, but not played" with scenarios {
   })
 }
 
+test "a preview shows the next day's log, and changes nothing" with scenarios {
+  with_server(() => {
+    ann = sign_up("ann")
+    game = new_game(ann)
+    (households, preview) = (ann.get("{game}/households"), ann.get("{game}/preview"))
+    expect ann.get(game).int_at("days_played") == 0
+    expect ann.get("{game}/households").body == households.body
+    _ = ann.post("{game}/days", "")
+    expect ann.get("{game}/log").body == preview.body
+  })
+}
+
+test "a household shows its habit, and the days that shaped it" with scenarios {
+  with_server(() => {
+    ann = sign_up("ann")
+    game = new_game(ann)
+    number = ann.get("{game}/preview").int_at("carts.0.visits.0.household")
+    path = "households.{number - 1}"
+    _ = ann.put("{game}/plan", json.encode(SentPlan { ..plan_of(ann, game), talks: [number] }))
+    before = ann.get("{game}/households")
+    _ = ann.post("{game}/days", "")
+    knock = ann.get("{game}/log").text_at("carts.0.visits.0.at")
+    after = ann.get("{game}/households")
+    expect after.json_at("{path}.recent_days") == `["talked ` + knock + `"]`
+    expect after.text_at("{path}.expects") == knock and after.int_at("{path}.bags_waiting") == 0
+    expect after.int_at("{path}.trust") == before.int_at("{path}.trust") + 4
+
+    // Only the last seven days are shown, so the talk drops out on the eighth.
+    _ = ann.put("{game}/plan", json.encode(SentPlan { ..plan_of(ann, game), talks: [] }))
+    _ = ann.post("{game}/weeks", "")
+    expect ann.get("{game}/households").contains("talked")
+    _ = ann.post("{game}/days", "")
+    later = ann.get("{game}/households")
+    expect later.int_at("{path}.recent_days.size") == 7 and not later.contains("talked")
+  })
+}
+
 fn set_up_customer(name: Str) -> Customer {
   (player, spare) = (sign_up(name), log_in(name))
   game = new_game(player)

@@ -8,14 +8,16 @@ import server/verbs { Verbs }
 import ./access
 import ./game { Day, Game, YearIsOver }
 import ./state { database, State }
-import ./views { DayLog, WeekReport }
+import ./views { DayLog, HouseholdView, WeekReport }
 import ./weeks { days_per_week }
 
 pub fn add_routes(edit router: http.Router<Text>) {
   router.write("POST /games/:id/days", play_day)
   router.read("GET /games/:id/log", show_log)
+  router.read("GET /games/:id/preview", preview)
   router.write("POST /games/:id/weeks", play_week)
   router.read("GET /games/:id/weeks", show_weeks)
+  router.read("GET /games/:id/households", show_households)
 }
 
 fn play_day(caller: SignedIn<Text>, request: Request, id: Str) -> Response {
@@ -66,11 +68,40 @@ fn show_log(caller: SignedIn<Text>, request: Request, id: Str, which: WhichDay) 
   })
 }
 
+// Shows the log that the next day would have under the standing plan, and saves nothing.
+fn preview(caller: SignedIn<Text>, request: Request, id: Str) -> DayLog {
+  database.read(request, state => {
+    var game = access.game(state, access.viewer_for(caller), id)
+    day = play(edit game)
+    views.day_log(game.ward.streets, day)
+  })
+}
+
 data WeeksView is Json { weeks: List<WeekReport> }
 
 fn show_weeks(caller: SignedIn<Text>, request: Request, id: Str) -> WeeksView {
   database.read(request, state => {
     game = access.game(state, access.viewer_for(caller), id)
     WeeksView { weeks: views.week_reports(game.weeks()) }
+  })
+}
+
+data HouseholdsView is Json { households: List<HouseholdView> }
+
+fn show_households(caller: SignedIn<Text>, request: Request, id: Str) -> HouseholdsView {
+  database.read(request, state => {
+    viewer = access.viewer_for(caller)
+    game = access.game(state, viewer, id)
+    first = max(game.days_played() - days_per_week, 0) + 1
+    recent = List.filled_by(
+      min(game.days_played(), days_per_week),
+      i => access.day(state, viewer, id, first + i),
+    )
+    HouseholdsView {
+      households: List.filled_by(
+        game.habits.size,
+        index => views.household_view(game, index, recent),
+      ),
+    }
   })
 }

@@ -1,7 +1,8 @@
-// How days and tallies are shown to a player, who numbers carts and households from 1.
+// How days, weeks and households are shown to a player, who numbers carts and households from 1.
 import json { Json }
 import ./clock { hour, Seconds, time_text }
-import ./game { Day }
+import ./game { Day, Game }
+import ./habits { Experience }
 import ./morning { Conditions, Weather }
 import ./rounds { Outcome, Round }
 import ./streets { Place, Streets }
@@ -139,6 +140,41 @@ fn place_name(streets: Streets, place: Place) -> Text {
     :corner(corner) => streets.corner_name(corner)
     :along(lane, _) => streets.lane_name(lane)
   }
+}
+
+pub data HouseholdView {
+  number: Int,
+  family: Text,
+  lane: Text,
+  trust: Int,
+  sorting: Int,
+  expects: Text?,
+  bags_waiting: Int,
+  recent_days: List<Text>,  // oldest first
+}
+
+pub HouseholdView is Json { writes_null = true }
+
+pub fn household_view(game: Game, index: Size, recent: [Day]) -> HouseholdView {
+  (household, habit) = (game.ward.households[index], game.habits[index])
+  HouseholdView {
+    number: index + 1,
+    family: household.family,
+    lane: game.ward.streets.lane_name(household.lane),
+    trust: habit.trust,
+    sorting: habit.sorting,
+    expects: habit.expects.map(time_text),
+    bags_waiting: game.doorsteps[index].size,
+    recent_days: recent.map(day => experience_text(day.experiences[index])),
+  }
+}
+
+table experience_text(experience: Experience) -> Text {
+  :collected(at, false) => "collected {time_text(at)}"
+  :collected(at, true)  => "talked {time_text(at)}"
+  :out                  => "out"
+  :missed               => "missed"
+  :away                 => "away"
 }
 
 expect hours(5_400) == 1.5 and hours(17) == 0 and hours(18) == 0.01
