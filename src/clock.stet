@@ -8,10 +8,10 @@ pub const hour = 60 * minute
 
 // Collectors leave the transfer point at `shift_start`. From `shift_end` on they only head back.
 pub const shift_start = 7 * hour
-pub const shift_end = 10 * hour + 30 * minute
+pub const shift_end = 11 * hour
 
 pub fn time_text(time: Seconds) -> Text {
   "{(time / hour).zero_pad(2)}:{(time % hour / minute).zero_pad(2)}"
 }
 
-expect time_text(shift_start) == "07:00" and time_text(shift_end + 59) == "10:30"
+expect time_text(shift_start) == "07:00" and time_text(shift_end + 59) == "11:00"

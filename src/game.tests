@@ -1,6 +1,7 @@
 import random { Rng }
 import ./clock { shift_end, shift_start }
 import ./streets { Place }
+import ./ward { LaneKind }
 
 // Deals the lanes out at random, so that some carts are overworked and others idle.
 fn Game.replan_at_random(edit self, edit rng: Rng) {
@@ -122,4 +123,41 @@ test "a game ends after 52 weeks" {
   for number in 1..=364 { expect game.play_day().number == number }
   expect game.is_over()
   expect game.play_day() fails YearIsOver {}
+}
+
+// Shares each kind of lane among the carts, west to east, and walks the chawls first and the
+// bazaars last. Each cart talks to the households whose sorting is furthest behind their trust.
+fn Game.replan_with_care(edit self) {
+  west_to_east = Plan.inherited(@ward).walks.flat_map(walk => walk.map(leg => leg.lane))
+  carts = @ward.size.carts
+  walks = List.filled_by(carts, cart => [LaneKind.chawl, :wada, :bazaar].flat_map(kind => {
+    lanes = west_to_east.filter(lane => @ward.lane_kinds[lane] == kind)
+    plan.nearest_first(
+      @ward.streets,
+      lanes[lanes.size * cart / carts..lanes.size * (cart + 1) / carts],
+    )
+  }))
+
+  talks = walks.flat_map(walk => {
+    households = walk.flat_map(leg => @ward.households_on(leg.lane))
+    copy households.sorted_by(index => @habits[index].sorting - @habits[index].trust).first_items(5)
+  })
+
+  @replan(walks, talks)
+}
+
+fn goal_week(seed: Seed, is_careful: Bool) -> Int? {
+  var game = Game(seed, :medium)
+  for _ in 0..12 {
+    if is_careful { game.replan_with_care() }
+    for _ in 0..7 { _ = game.play_day() }
+  }
+
+  game.weeks().find_where(week => week.meets_goal()).map(index => index + 1)
+}
+
+test "a careful coordinator meets the goal in two months or so, and an idle one doesn't" {
+  seed = each(Seed(1), 2, 3, 4, 5)
+  expect goal_week(seed, is_careful: true) is some(week) and 5 <= week <= 10
+  expect goal_week(seed, is_careful: false) is none
 }
