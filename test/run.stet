@@ -7,7 +7,11 @@ import web
 
 data Login is Json { name: Text, password: Text }
 data Joined is Json { token: Text }
-data Game is Json { id: Text, seed: Int }
+data Game is Json { id: Text, days_played: Int }
+data Games is Json { games: List<Game> }
+data Plan is Json { walks: List<List<Text>>, talks: List<Int> }
+data Household is Json { number: Int, bags_waiting: Int }
+data Households is Json { households: List<Household> }
 
 // Starts the server, and waits until it says that it's ready.
 fn start() -> exec.Child {
@@ -18,14 +22,45 @@ fn start() -> exec.Child {
   server
 }
 
+// The worst that a player can do: in a large ward, one cart walks every lane and talks at every
+// door, so most households pile up bags for a year.
+fn play_worst_year(api: web.Client) -> Text {
+  id = api.post_json<Game>("/games", `{"seed":2,"size":"large"}`).id
+  walks = api.get_json<Plan>("/games/{id}/plan").walks
+  plan = Plan {
+    walks: [walks.flat_map(walk => walk), [], [], [], [], []],
+    talks: api.get_json<Households>("/games/{id}/households").households.map(each => each.number),
+  }
+
+  _ = api.request("/games/{id}/plan", web.Request { method: "PUT", body: :json(json.encode(plan)) })
+  for _ in 0..52 { _ = api.post("/games/{id}/weeks", :json(`{}`)) }
+  id
+}
+
 fn main() {
   url = settings.url("URL") else panic("URL isn't set")
-  var api = web.Client { site: web.site(url) }
-  server = start()
+  var api = web.Client { site: web.site(url) }, server = start()
   login = Login { name: "ann", password: "a long password" }
   token = api.post_json<Joined>("/join", json.encode(login)).token
   api.auth = web.bearer_from_secret(copy token, url)
-  if api.post_json<Game>("/games", `{"seed":7}`).seed != 7 { panic("the seed is wrong") }
+  id = play_worst_year(api)
+  households = api.get_json<Households>("/games/{id}/households")
+  if households.households.sum(each => each.bags_waiting) < 100_000 { panic("no bags piled up") }
+  first_log = api.get("/games/{id}/log?day=1").body
+
+  // The game and its days are really on the disk.
+  _ = exec.stop(server, :kill, 0s)
+  server = start()
+  if api.get_json<Games>("/games").games != [Game { id, days_played: 364 }] {
+    panic("days are lost")
+  }
+
+  if api.get_json<Households>("/games/{id}/households") != households { panic("bags are lost") }
+  if api.get("/games/{id}/log?day=1").body != first_log { panic("the first day's log has changed") }
+
+  // Each of these fails unless it gets a 2xx.
+  for page in ["ward", "map", "plan", "log", "weeks"] { _ = api.get("/games/{id}/{page}") }
+  _ = api.request("/games/{id}", web.Request { method: "DELETE" })
 
   // On Windows, :term is a kill.
   stopped = exec.stop(server, :term, 10s)
