@@ -25,16 +25,19 @@ pub fn writer_for(tx: Tx) -> Viewer {
 
 pub fn Viewer.key(self, game_id: Str) -> (Text, Text) { (@reader.owner, game_id) }
 
-fn Viewer.open<T: Copy>(self, row: Private<T>) -> T {
+fn Viewer.open<T>(self, row: Private<T>) -> read T {
   row.read(@reader) else panic("a row is filed under its owner")
 }
 
-// The viewer's games, each with its id.
-pub fn games(state: State, viewer: Viewer) -> List<(Text, Game)> {
-  state.games.all()
-    .under(viewer.reader.owner)
-    .to_list()
-    .map((((_, id), row)) => (id, viewer.open(row)))
+// Describes each of the viewer's games, given its id. They're read in place, since a game with a
+// year of uncollected bags takes megabytes.
+pub fn map_games<T: Owned>(state: State, viewer: Viewer, describe: fn(Str, Game) -> T) -> List<T> {
+  var described = List<T>()
+  for row in state.games.all().under(viewer.reader.owner) {
+    described.push(describe(row.key().1, viewer.open(row.value())))
+  }
+
+  described
 }
 
 // Someone else's game gets 404, as if it didn't exist.

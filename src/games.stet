@@ -67,7 +67,7 @@ data GamesView is Json { games: List<GameView> }
 
 fn list(caller: SignedIn<Text>, request: Request) -> GamesView {
   database.read(request, state => GamesView {
-    games: access.games(state, access.viewer_for(caller)).map(((id, game)) => game_view(id, game)),
+    games: access.map_games(state, access.viewer_for(caller), game_view),
   })
 }
 
