@@ -101,6 +101,13 @@ pub fn Game.play_day(edit self) -> Day {
     }
   }
 
+  // A household is never counted as served while its bags are still there.
+  claim if succeeds {
+    every household, doorstep in @doorsteps {
+      if result.experiences[household] is :collected(_, _) { doorstep.is_empty() }
+    }
+  }
+
   if @is_over() { fail YearIsOver {} }
   morning = @next_morning()
   var doorsteps = morning.with_new_bags(@doorsteps, @habits)

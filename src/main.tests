@@ -233,6 +233,21 @@ test "a household shows its habit, and the days that shaped it" with scenarios {
   })
 }
 
+test "someone else's game is not found, on every route" with scenarios {
+  with_server(() => {
+    (ann, bo) = (sign_up("ann"), sign_up("bo"))
+    game = new_game(ann)
+    _ = ann.post("{game}/days", "")
+    for page in ["", "/ward", "/map", "/plan", "/preview", "/log", "/weeks", "/households"] {
+      expect ann.get("{game}{page}").status() == 200 and bo.get("{game}{page}").status() == 404
+    }
+
+    for step in ["days", "weeks"] { expect bo.post("{game}/{step}", "").status() == 404 }
+    expect bo.put("{game}/plan", ann.get("{game}/plan").body).status() == 404
+    expect bo.delete(game).status() == 404 and ann.get(game).int_at("days_played") == 1
+  })
+}
+
 fn set_up_customer(name: Str) -> Customer {
   (player, spare) = (sign_up(name), log_in(name))
   game = new_game(player)

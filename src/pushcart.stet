@@ -63,7 +63,12 @@ pub fn Pushcart.collect(edit self, edit doorstep: List<Bag>) {
   claim doorstep.size <= (old doorstep).size
     and doorstep == (old doorstep)[(old doorstep).size - doorstep.size..]
   claim doorstep.is_empty() or @time >= shift_end
+
+  // Each trip that this takes starts from the door, and comes all the way back to it.
   claim @place == old @place
+  claim every trip in @trips {
+    (old @trips).has(trip) or (trip.from == @place and trip.to == @place)
+  }
 
   while doorstep.first() is some(bag) {
     invariant @unloaded + @load + doorstep == old @unloaded + old @load + old doorstep
@@ -83,6 +88,7 @@ pub fn Pushcart.collect(edit self, edit doorstep: List<Bag>) {
 pub fn Pushcart.finish(edit self) {
   claim @load.is_empty() and @unloaded == old @unloaded + old @load
   claim @place == @streets.transfer_point()
+  claim every trip in @trips { (old @trips).has(trip) or trip.from == old @place }
 
   home = @streets.transfer_point()
   if @load.is_empty() { @walk_to(home) } else { @unload_and_go_to(home) }

@@ -55,6 +55,15 @@ pub spec fn only_lost_bags(before: [List<Bag>], after: [List<Bag>]) -> Bool {
   }
 }
 
+// Each collection in the log left nothing at its door.
+pub spec fn cleared_their_doors(visits: [Visit], doorsteps: [List<Bag>]) -> Bool {
+  every visit in visits {
+    if visit.outcome is :collected | :talked {
+      visit.household < doorsteps.size and doorsteps[visit.household].is_empty()
+    }
+  }
+}
+
 // Returns a Round for each cart. One whose collector is absent stays at the transfer point.
 pub fn make_rounds(
   ward: Ward,
@@ -67,6 +76,7 @@ pub fn make_rounds(
   }
 
   claim only_lost_bags(old doorsteps, doorsteps)
+  claim every round in result { cleared_their_doors(round.visits, doorsteps) }
   claim every round in result { is_honest(round, ward, morning.conditions.weather.pace) }
 
   var rounds = List<Round>()
@@ -110,6 +120,7 @@ fn make_round(
   }
 
   claim only_lost_bags(old doorsteps, doorsteps)
+  claim cleared_their_doors(result.visits, doorsteps)
   claim is_honest(result, ward, morning.conditions.weather.pace)
 
   var cart = Pushcart(ward.streets, morning.conditions.weather.pace), visits = List<Visit>()
