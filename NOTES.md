@@ -16,3 +16,24 @@
 5. A plan gives every lane to exactly one cart.
 6. A weekly report adds up what happened on its days, and nothing else.
 7. Nobody else can see or change my game, and a day that I've played is never lost or rewritten.
+
+## Other rules that a player would notice
+- A game lasts at most 52 weeks, and can be played on after its goal is met. A player keeps at most
+  20 games, and has to delete one to start another.
+- Wards differ in how hard they are, and nothing checks that a seed's goal can be met.
+- A household that isn't away adds one bag a day. The cart takes all of its bags, oldest first, for
+  one fee.
+- A collector who set off for a door before 11:00 still knocks there, and finishes a trip that began
+  before then. If the cart fills up later, the bags that don't fit stay, and the visit counts as
+  missed, with no fee.
+- A first collection is always on time. After each later one, the time that a household expects moves
+  halfway to that of the knock.
+- A talk happens on every day that it's in the plan, but only after a collection. A household that's
+  listed twice gets one.
+- An absent collector's lanes are missed unless the player gives them to other carts. Playing a whole
+  week doesn't stop to ask.
+- About one day in 6 is rainy, one in 25 has a collector absent, and one in 20 is a festival, with half
+  as much waste again. A household is away about one day in 30.
+- A preview is exact, and so gives away who will be home.
+- A household that's away isn't counted as due a visit. Percentages round down, a cart's daily sales
+  round down to the paisa, and hours round to the nearest hundredth.

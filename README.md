@@ -1,3 +1,100 @@
 # The Pushcart Round
 
-A game about door-to-door waste collection, as an HTTP service. SPEC.md describes it.
+A game for new coordinators at a waste collectors' cooperative, as an HTTP service. You divide an
+invented ward's lanes among the pushcarts, plan each walk and choose where to stop and talk.
+Households that can depend on the cart slowly learn to sort their waste.
+
+**The goal** is one whole week in which 70% of the collected waste comes sorted and 90% of the
+visits that were due end in a collection. Get there in as few weeks as you can. Seven is good.
+
+## Running it
+
+    stet build
+    tmp/main
+
+It listens on 127.0.0.1:8080 and keeps its data in data/. HOST, PORT and DATA change those.
+
+## Playing
+
+Sign up, and start a game. Put the token and the id from the replies in TOKEN and ID.
+
+    curl 127.0.0.1:8080/join --json '{"name": "asha", "password": "a long password"}'
+    api() { path=$1; shift; curl -s -H "Authorization: Bearer $TOKEN" "127.0.0.1:8080$path" "$@"; }
+    api /games --json '{"seed": 2, "size": "small"}'
+
+The last coordinator left a plan that ignores when people are home. Look at it, play a week, and see
+who was let down. Then edit plan.json and try again.
+
+    api /games/$ID/map
+    api /games/$ID/weeks -X POST
+    api /games/$ID/households
+    api /games/$ID/plan > plan.json
+    api /games/$ID/plan -X PUT --json @plan.json
+    api /games/$ID/preview
+
+A plan looks like `{"walks": [["A1-B1", "B1-B2", …], […]], "talks": [12, 40]}`. It has a walk for
+each cart, and every lane once. "B1-A1" is the lane "A1-B1" walked the other way, and a cart takes
+the shortest way between lanes. `talks` lists households by number. A plan stands until you replace it.
+
+| Route | What it does |
+|-|-|
+| `POST /join`, `/login`, `/logout`, `DELETE /me` | Accounts |
+| `POST /games` | Starts a game. `size` is small, medium (the default) or large, with 2, 3 or 6 carts. One `seed` and size give everyone the same ward and the same mornings |
+| `GET /games`, `GET /games/:id` | Days played, the next morning's conditions, and the week in which the goal was met |
+| `DELETE /games/:id` | Deletes a game |
+| `GET /games/:id/ward` | The lanes and households, and when each is home |
+| `GET /games/:id/map` | The ward and the plan, drawn as text |
+| `GET`, `PUT /games/:id/plan` | The standing plan |
+| `GET /games/:id/preview` | The log that the next day would have. It saves nothing |
+| `POST /games/:id/days` | Plays a day |
+| `POST /games/:id/weeks` | Plays the rest of the week |
+| `GET /games/:id/log?day=3` | Every knock and unloading trip of a day, by default the latest |
+| `GET /games/:id/weeks` | Weekly fees, recycling income, hours spent separating and more, for the ward and for each cart |
+| `GET /games/:id/households` | Each household's trust, sorting, waiting bags and last seven days |
+
+Send an `idempotency-key` header when you play, and a retry won't play a second time.
+
+## How the ward works
+
+- **The morning.** Carts leave the transfer point at 07:00, and only head back from 11:00 on. 100
+  metres take 2½ minutes, or 3⅓ in rain. A door takes 45 seconds, and a talk 4 minutes more.
+- **The cart** holds 40 kg. When the next bag won't fit, it walks to the transfer point, unloads for
+  5 minutes and walks back.
+- **Who's home.** Most people in a chawl leave at 08:30, and most of a bazaar opens then. In a wada
+  someone is in all morning. Now and then a household is away for the day, or a collector is absent.
+- **Habits.** Trust and sorting run from 0 to 100, and sorting is the chance that a bag is sorted.
+
+  | The household's day | Trust | Sorting |
+  |-|-|-|
+  | Collected within 20 minutes of the time that it expects | +4 | +1 if below its trust |
+  | Collected at another time, or away all day | | |
+  | A talk after a collection | | up a quarter of the way to its trust, by 6 at most |
+  | The cart came while it was out | −5 | −1 |
+  | Missed | −10 | −3 |
+
+- **The books.** A household pays ₹3 for each collection. Dry waste sells for ₹12 a kilogram from a
+  sorted bag, and ₹5 from a mixed one. Separating mixed waste takes 40 seconds a kilogram.
+
+## What's proved, and what's only tested
+
+These are proved, for every plan and every morning:
+- A cart never carries more than it holds.
+- Whatever is unloaded goes by a trip, which starts where the cart is and takes at least the time to
+  walk its distance and unload. Finding the shortest distance is only tested, against a plain search.
+- After a day, every bag is either at the transfer point or waiting at its own household, and none is
+  counted twice. A household that's counted as served has no bags left.
+- Only playing a day changes a habit, and then only by the visit, or the lack of one, that the day's
+  log shows at that household's own door. A day away changes nothing, a collection never does harm,
+  and a missed visit never helps.
+- A plan is accepted just when it has a walk for each cart, gives every lane to exactly one, and names
+  only real lanes and households.
+- Each cart's weekly fees, recycling income and separating time are the sums of that week's days.
+- A saved game or day can only be read for its own player. This trusts sign-in.
+
+The store checks on every change that players alter only their own games, and that a played day isn't
+rewritten.
+
+The rest is only tested. A separate inspection of random plans checks the order and time of every
+knock, and who was home. Other tests cover the numbers above, the prices, the ward's totals, the
+replies' JSON, simultaneous requests, crashes and disk faults, and a year of the worst plan on the
+built server.
