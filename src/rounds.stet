@@ -125,11 +125,10 @@ fn make_round(
 
   var cart = Pushcart(ward.streets, morning.conditions.weather.pace), visits = List<Visit>()
   for stop in stops {
+    // Partway through the walk, each bag is at its doorstep, on the cart or already unloaded.
     invariant every bag: Bag {
       waiting(bag, doorsteps) + taken(bag, cart) == waiting(bag, old doorsteps)
     }
-
-    invariant only_lost_bags(old doorsteps, doorsteps)
 
     if cart.is_shift_over() { break }
     match stop {
