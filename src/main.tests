@@ -5,6 +5,7 @@ import server/access_test { Customer }
 import server/request_search
 import server/scenarios { Reply, TestClient, anonymous, as_user, day, kill, start, wait }
 import server/two_worlds
+import ./ward { Ward }
 
 fn with_server(scenario: fn()) { scenarios.run(main, scenario) }
 
@@ -55,6 +56,37 @@ test "two players who start from one seed get the same ward" with scenarios {
   })
 }
 
+test "a ward is shown with each lane, each door and the hours that it's answered" with scenarios {
+  with_server(() => {
+    ann = sign_up("ann")
+    (shown, ward) = (ann.get("{new_game(ann)}/ward"), Ward.invent(7, :small))
+    expect shown.text_at("transfer_point") == "D1" and shown.text_at("shift") == "07:00 to 11:00"
+    expect shown.int_at("lanes.size") == ward.streets.lanes.size
+    var number = 0, hours = Set<Text>()
+    for index, lane in ward.streets.lanes {
+      expect shown.text_at("lanes.{index}.name") == ward.streets.lane_name(index)
+      expect shown.text_at("lanes.{index}.kind") == ward.lane_kinds[index].name
+      expect shown.int_at("lanes.{index}.metres") == lane.metres
+      for door in 0..shown.int_at("lanes.{index}.households.size") {
+        (household, path) = (ward.households[number], "lanes.{index}.households.{door}")
+        number += 1
+        expect household.lane == index and shown.int_at("{path}.number") == number
+        expect shown.text_at("{path}.family") == household.family
+        expect shown.int_at("{path}.people") == household.people
+
+        // The words have to agree with when a knock is really answered.
+        home = shown.text_at("{path}.home")
+        expect household.routine.is_in_at(8 * 3600 + 1799) == (home != "from 08:30")
+        expect household.routine.is_in_at(8 * 3600 + 1800) == (home != "until 08:30")
+        hours.add(home)
+      }
+    }
+
+    expect number == ward.households.size
+    expect hours.keys().sorted() == ["all morning", "from 08:30", "until 08:30"]
+  })
+}
+
 test "when two requests delete the same game, only one succeeds" with scenarios {
   with_server(() => {
     ann = sign_up("ann")
@@ -95,6 +127,30 @@ test "a plan is saved as it was sent, and a refused one changes nothing" with sc
 
     expect ann.put("{game}/plan", json.encode(SentPlan { ..plan, talks: [0] })).status() == 400
     expect plan_of(ann, game) == plan
+  })
+}
+
+test "a refused plan says which lane or number is wrong" with scenarios {
+  with_server(() => {
+    ann = sign_up("ann")
+    game = new_game(ann)
+    [first, second] = plan_of(ann, game).walks else panic("a small ward has two carts")
+    expect second.last() == "C3-B3"
+    cases: List<(List<List<Text>>, List<Int>, Text)> = [
+      ([first, copy second[..second.size - 1]], [], "No cart walks B3-C3."),
+      ([first + ["B3-C3"], second], [], "B3-C3 is planned twice."),
+      ([first, ["A1-B1", "A1-B1", "A1-C3"]], [], "Lane 3 of walk 2 isn't in this ward."),
+      ([first, second, []], [], "Give each of the 2 carts a walk, even an empty one."),
+      ([first, second], [131], "The households are numbered from 1 to 130."),
+    ]
+
+    for (walks, talks, message) in cases {
+      refused = ann.put("{game}/plan", json.encode(SentPlan { walks, talks }))
+      expect refused.text_at("message") == message
+    }
+
+    last_household = SentPlan { walks: [first, second], talks: [130] }
+    expect ann.put("{game}/plan", json.encode(last_household)).body == json.encode(last_household)
   })
 }
 
@@ -182,6 +238,41 @@ test "a weekly report adds up its days, however they were played" with scenarios
   })
 }
 
+test "a game shows the first week whose report met the goal, even after a worse one"
+    with scenarios {
+  with_server(() => {
+    ann = sign_up("ann")
+    game = new_game(ann, `{"seed":1,"size":"small"}`)  // The inherited plan wins in this ward.
+    for week in 1..=12 {
+      report = ann.post("{game}/weeks", "")
+      is_met =
+        report.int_at("total.sorted_percent") >= 70 and report.int_at("total.served_percent") >= 90
+      expect report.json_at("meets_goal") == "{is_met}" and is_met == (9 <= week <= 11)
+      expect ann.get(game).json_at("goal.met_in_week") == if week < 9 { "null" } else { "9" }
+    }
+
+    shown = ann.get(game)
+    expect shown.json_at("goal") == `{"sorted_percent":70,"served_percent":90,"met_in_week":9}`
+    expect ann.get("/games").json_at("games.0") == shown.body
+  })
+}
+
+test "the cart that's announced as absent is the one that stays in" with scenarios {
+  with_server(() => {
+    ann = sign_up("ann")
+    game = new_game(ann)
+    while ann.get(game).json_at("next_morning.absent_cart") == "null" {
+      expect ann.post("{game}/days", "").status() == 201
+    }
+
+    (absent, log) = (ann.get(game).int_at("next_morning.absent_cart"), ann.get("{game}/preview"))
+    expect log.int_at("morning.absent_cart") == absent and log.int_at("carts.size") == 2
+    for cart in ["carts.0", "carts.1"] {
+      expect (log.int_at("{cart}.visits.size") == 0) == (log.int_at("{cart}.cart") == absent)
+    }
+  })
+}
+
 test "after 52 weeks a game can be read, but not played" with scenarios {
   with_server(() => {
     ann = sign_up("ann")
@@ -230,6 +321,36 @@ test "a household shows its habit, and the days that shaped it" with scenarios {
     _ = ann.post("{game}/days", "")
     later = ann.get("{game}/households")
     expect later.int_at("{path}.recent_days.size") == 7 and not later.contains("talked")
+  })
+}
+
+test "a household's recent days are those in the last seven logs, oldest first" with scenarios {
+  with_server(() => {
+    ann = sign_up("ann")
+    game = new_game(ann)
+    walks = plan_of(ann, game).walks
+    for number in 1..=9 {
+      // Moving a lane to the front each day gives the doors a different time in each log.
+      first = walks[0][number % walks[0].size..] + walks[0][..number % walks[0].size]
+      _ = ann.put("{game}/plan", json.encode(SentPlan { walks: [first, walks[1]], talks: [] }))
+      _ = ann.post("{game}/days", "")
+    }
+
+    households = ann.get("{game}/households")
+    for back in 0..7 {
+      log = ann.get("{game}/log?day={9 - back}")
+      for index in 0..5 {
+        visit = "carts.0.visits.{index}"
+        shown = households.text_at(
+          "households.{log.int_at("{visit}.household") - 1}.recent_days.{6 - back}"
+        )
+        if log.text_at("{visit}.outcome") == "collected" {
+          expect shown == "collected {log.text_at("{visit}.at")}"
+        } else {
+          expect shown == "out" or shown == "away"
+        }
+      }
+    }
   })
 }
 
