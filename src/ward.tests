@@ -12,3 +12,19 @@ test "at 08:30 the early leavers have gone, and the late openers are in" {
   expect Routine.all.map(routine => routine.is_in_at(half_past_eight - 1)) == [true, true, false]
   expect Routine.all.map(routine => routine.is_in_at(half_past_eight)) == [true, false, true]
 }
+
+test "most of a chawl leaves early, most of a bazaar opens late, and a wada is always in" {
+  ward = Ward.invent(each(Seed(1), 2, 3), :large)
+  (kind, routine, least, most) = each(
+    (LaneKind.chawl, Routine.leaves_early, 60, 90),
+    (:bazaar, :opens_late, 60, 90),
+    (:wada, :all_morning, 100, 100),
+  )
+  households = ward.households.filter(household => ward.lane_kinds[household.lane] == kind)
+  expect households.all(
+    household => household.routine == routine or household.routine is :all_morning
+  )
+  expect least
+    <= 100 * households.count(household => household.routine == routine) / households.size
+    <= most
+}
