@@ -1,4 +1,6 @@
 // One player's game: a ward, the standing plan, and what the days so far have left behind.
+part proofs/fees
+
 import random
 import server/store
 import ./bags { Bag }
@@ -6,7 +8,7 @@ import ./habits { Experience, Habit }
 import ./morning { Conditions, Morning }
 import ./plan { Leg, Plan }
 import ./rounds { delivered, experience_of, is_honest, make_rounds, Round, waiting }
-import ./tally { Tally }
+import ./tally { accounts_for, counts_up, Tally }
 import ./ward { Seed, Ward, WardSize }
 import ./weeks { Week, weeks_in }
 
@@ -76,6 +78,8 @@ pub fn Game.next_morning(self) -> Morning { Morning.of(@ward, @days_played() + 1
 pub fn Game.play_day(edit self) -> Day {
   claim fails == ((old @books).size >= 364)
   claim if fails { identical(self, old self) }
+  claim @ward == old @ward and @plan == old @plan
+  claim if succeeds { result.conditions == (old self).next_morning().conditions }
   claim if succeeds {
     @days_played() == (old @books).size + 1 and result.number == @days_played()
   }
@@ -108,6 +112,25 @@ pub fn Game.play_day(edit self) -> Day {
     }
   }
 
+  // The books gain just this day's tallies, and the earlier ones are left alone.
+  claim if succeeds { @books == old @books + [result.tallies] }
+
+  // Each cart's tally comes from its own round, and from the households on its own lanes.
+  claim if succeeds {
+    result.tallies.size == @plan.walks.size
+      and result.rounds.size == @plan.walks.size
+      and every cart, tally in result.tallies {
+        accounts_for(tally, result.rounds[cart])
+          and counts_up(tally, along(@plan.walks[cart], @ward, result.experiences))
+      }
+  }
+
+  // However the lanes are divided, no household pays twice, and none is collected from for free.
+  claim if succeeds and every household in @ward.households { household.lane < @plan.lane_count } {
+    result.tallies.sum(tally => tally.fees.units)
+      == 300 * result.experiences.count(experience => experience is :collected(_, _))
+  }
+
   if @is_over() { fail YearIsOver {} }
   morning = @next_morning()
   var doorsteps = morning.with_new_bags(@doorsteps, @habits)
@@ -118,13 +141,27 @@ pub fn Game.play_day(edit self) -> Day {
   @doorsteps = doorsteps
   tallies = List.filled_by(
     rounds.size,
-    cart => Tally.of(rounds[cart], @served_by(cart).map(household => experiences[household])),
+    cart => Tally.of(rounds[cart], experiences_along(@plan.walks[cart], @ward, experiences)),
   )
+  proof fees_add_up(@plan, @ward, experiences, tallies)
   @books.push(tallies)
   Day { number: @days_played(), conditions: morning.conditions, rounds, experiences, tallies }
 }
 
-// The households on a cart's lanes.
-fn Game.served_by(self, cart: Size) -> List<Size> {
-  @plan.walks[cart].flat_map(leg => @ward.households_on(leg.lane))
+// What the day was like for the households on a walk's lanes.
+fn experiences_along(walk: [Leg], ward: Ward, experiences: [Experience]) -> List<Experience> {
+  claim result == along(walk, ward, experiences)
+
+  var found = List<Experience>()
+  for index, household in ward.households {
+    if walk.any(leg => leg.lane == household.lane) { found.push(experiences[index]) }
+  }
+
+  found
+}
+
+spec fn along(walk: [Leg], ward: Ward, experiences: [Experience]) -> [Experience] {
+  range_list(0, ward.households.size)
+    .filter(index => walk.any(leg => ward.households.get(index)?.lane == leg.lane))
+    .map(index => experiences.get(index) else :away)
 }

@@ -1,5 +1,6 @@
 import random { Rng }
 import ./clock { shift_end, shift_start }
+import ./pushcart { Trip }
 import ./streets { Place }
 import ./ward { LaneKind }
 
@@ -31,10 +32,11 @@ fn inspect_round(ward: Ward, walk: [Leg], round: Round, pace: Int) {
     places.append(if leg.is_backward { along.reversed() } else { along })
   }
 
-  var here = shed, time = shift_start, load = 0, visits = 0, trips = List<Int>()
+  var here = shed, time = shift_start, load = 0, visits = 0, metres = 0, trips = List<Trip>()
   for (place, door) in places {
     if time >= shift_end { break }
     time += (streets.distance(here, place) * pace + 99) / 100
+    metres += streets.distance(here, place)
     here = place
     household = door else continue
     visit = round.visits[visits]
@@ -45,8 +47,19 @@ fn inspect_round(ward: Ward, walk: [Leg], round: Round, pace: Int) {
     for bag in bags {
       if load + bag.wet + bag.dry > 40_000 {
         expect time < shift_end
-        time += (2 * streets.distance(here, shed) * pace + 99) / 100 + 300
-        trips.push(load)
+        both_ways = 2 * streets.distance(here, shed)
+        ended = time + (both_ways * pace + 99) / 100 + 300
+        trips.push(Trip {
+          from: here,
+          to: here,
+          began: time,
+          ended,
+          metres: both_ways,
+          grams: load,
+        })
+
+        time = ended
+        metres += both_ways
         load = 0
       }
 
@@ -57,14 +70,15 @@ fn inspect_round(ward: Ward, walk: [Leg], round: Round, pace: Int) {
     if visit.outcome is :talked { time += 240 }
   }
 
-  time += (streets.distance(here, shed) * pace + 99) / 100
+  (began, way_back) = (time, streets.distance(here, shed))
+  time += (way_back * pace + 99) / 100
   if load > 0 {
     time += 300
-    trips.push(load)
+    trips.push(Trip { from: here, to: shed, began, ended: time, metres: way_back, grams: load })
   }
 
   expect visits == round.visits.size and time == round.ended
-  expect trips == round.trips.map(trip => trip.grams)
+  expect trips == round.trips and metres + way_back == round.metres
 }
 
 // Checks one household's day, from its side of the door.
@@ -96,6 +110,14 @@ fn inspect_household(before: Game, after: Game, day: Day, household: Size) {
   expect after.habits[household] == before.habits[household].after(expected)
 }
 
+// Checks a cart's entry in the books against its own log.
+fn inspect_tally(tally: Tally, round: Round) {
+  expect tally.collected == round.visits.count(visit => visit.outcome is :collected | :talked)
+  expect tally.talks == round.visits.count(visit => visit.outcome is :talked)
+  expect tally.out <= round.visits.count(visit => visit.outcome is :nobody_home)
+  expect tally.sorted_grams + tally.mixed_grams == round.trips.sum(trip => trip.grams)
+}
+
 test "every day passes inspection, whatever the plan" (seed: Seed) {
   var game = Game(seed, :small), rng = random.new(seed)
   for _ in 0..12 {
@@ -105,6 +127,7 @@ test "every day passes inspection, whatever the plan" (seed: Seed) {
     for cart, round in day.rounds {
       walk = if day.conditions.absent_cart == cart { List<Leg>() } else { game.plan.walks[cart] }
       inspect_round(game.ward, walk, round, if day.conditions.weather is :rain { 200 } else { 150 })
+      inspect_tally(day.tallies[cart], round)
     }
 
     for household in 0..game.habits.size { inspect_household(before, game, day, household) }

@@ -75,6 +75,7 @@ pub fn make_rounds(
     waiting(bag, doorsteps) + delivered(bag, result) == waiting(bag, old doorsteps)
   }
 
+  claim result.size == plan.walks.size
   claim only_lost_bags(old doorsteps, doorsteps)
   claim every round in result { cleared_their_doors(round.visits, doorsteps) }
   claim every round in result { is_honest(round, ward, morning.conditions.weather.pace) }

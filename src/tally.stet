@@ -31,8 +31,35 @@ pub data Tally {
   metres: Int = 0,
 }
 
+// The tally has the weight, the sales and the time of just this round, at the README's prices.
+pub spec fn accounts_for(tally: Tally, round: Round) -> Bool {
+  clean = round.delivered.sum(bag => if bag.is_sorted { bag.dry } else { 0 })
+  soiled = round.delivered.sum(bag => if bag.is_sorted { 0 } else { bag.dry })
+  tally.sorted_grams
+      == round.delivered.sum(bag => if bag.is_sorted { bag.wet + bag.dry } else { 0 })
+    and tally.mixed_grams
+      == round.delivered.sum(bag => if bag.is_sorted { 0 } else { bag.wet + bag.dry })
+    and tally.recycling_income.units == clean * 12 / 10 + soiled * 5 / 10
+    and tally.separating_time == tally.mixed_grams.ceil_div(25)
+    and tally.round_time == round.ended - 7 * 3_600
+    and tally.trips == round.trips.size
+    and tally.trip_time == round.trips.sum(trip => trip.ended - trip.began)
+    and tally.metres == round.metres
+}
+
+// The tally counts each of these households' days once, with a fee for each collection.
+pub spec fn counts_up(tally: Tally, experiences: [Experience]) -> Bool {
+  tally.collected == experiences.count(experience => experience is :collected(_, _))
+    and tally.talks == experiences.count(experience => experience is :collected(_, true))
+    and tally.out == experiences.count_of(:out)
+    and tally.missed == experiences.count_of(:missed)
+    and tally.fees.units == 300 * tally.collected
+}
+
 // `experiences` are those of the households on this cart's lanes.
 pub fn Tally.of(round: Round, experiences: [Experience]) -> Tally {
+  claim accounts_for(result, round) and counts_up(result, experiences)
+
   // Only a household that handed over its bags pays, and all that was delivered is weighed once.
   claim result.fees.units == 300 * experiences.count(experience => experience is :collected(_, _))
   claim result.sorted_grams + result.mixed_grams == round.delivered.sum(bag => bag.wet + bag.dry)
@@ -40,6 +67,10 @@ pub fn Tally.of(round: Round, experiences: [Experience]) -> Tally {
 
   sorted = round.delivered.filter(bag => bag.is_sorted)
   mixed = round.delivered.filter(bag => not bag.is_sorted)
+  prove sorted.sum(bag => Int(bag.dry))
+    == round.delivered.sum(bag => if bag.is_sorted { bag.dry } else { 0 })
+  prove mixed.sum(bag => Int(bag.dry))
+    == round.delivered.sum(bag => if bag.is_sorted { 0 } else { bag.dry })
   collected = experiences.count(experience => experience is :collected(_, _))
   Tally {
     collected,
