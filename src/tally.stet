@@ -94,7 +94,25 @@ fn sale(bags: [Bag], paise_per_kg: Int) -> Rupees {
   Rupees.units(bags.sum(bag => Int(bag.dry)) * paise_per_kg / 1_000)
 }
 
+pub spec fn is_sum_of(whole: Tally, parts: [Tally]) -> Bool {
+  whole.collected == parts.sum(part => part.collected)
+    and whole.out == parts.sum(part => part.out)
+    and whole.missed == parts.sum(part => part.missed)
+    and whole.talks == parts.sum(part => part.talks)
+    and whole.sorted_grams == parts.sum(part => part.sorted_grams)
+    and whole.mixed_grams == parts.sum(part => part.mixed_grams)
+    and whole.fees == parts.sum(part => part.fees)
+    and whole.recycling_income == parts.sum(part => part.recycling_income)
+    and whole.separating_time == parts.sum(part => part.separating_time)
+    and whole.round_time == parts.sum(part => part.round_time)
+    and whole.trips == parts.sum(part => part.trips)
+    and whole.trip_time == parts.sum(part => part.trip_time)
+    and whole.metres == parts.sum(part => part.metres)
+}
+
 pub fn total(tallies: [Tally]) -> Tally {
+  claim is_sum_of(result, tallies)
+
   Tally {
     collected: tallies.sum(tally => tally.collected),
     out: tallies.sum(tally => tally.out),

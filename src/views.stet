@@ -36,6 +36,14 @@ pub data Figures {
 
 pub Figures is Json { writes_null = true }
 
+// The figures that the cooperative watches are the sums of these tallies. A hundredth of an hour
+// is 36 seconds, so the hours are at most 18 seconds off.
+spec fn shows(shown: Figures, tallies: [Tally]) -> Bool {
+  shown.fees == tallies.sum(tally => tally.fees)
+    and shown.recycling_income == tallies.sum(tally => tally.recycling_income)
+    and -18 <= 36 * shown.hours_separating.units - tallies.sum(tally => tally.separating_time) <= 18
+}
+
 pub fn figures(tally: Tally) -> Figures {
   Figures {
     fees: tally.fees,
@@ -82,6 +90,14 @@ pub data WeekReport is Json {
 }
 
 pub fn week_reports(weeks: [Week]) -> List<WeekReport> {
+  claim result.size == weeks.size
+  claim every index, report in result {
+    report.week == index + 1
+      and shows(report.total, weeks[index].carts)
+      and report.carts.size == weeks[index].carts.size
+      and every cart, tally in weeks[index].carts { shows(report.carts[cart], [tally]) }
+  }
+
   List.filled_by(weeks.size, index => WeekReport {
     week: index + 1,
     days: weeks[index].days,

@@ -1,5 +1,5 @@
 // Weekly reports, and the goal that a player works toward.
-import ./tally { Tally, total }
+import ./tally { is_sum_of, Tally, total }
 
 pub const days_per_week = 7
 
@@ -14,11 +14,12 @@ pub data Week { days: Size, carts: List<Tally> }
 pub fn weeks_in(books: [List<Tally>], carts: Size) -> List<Week> {
   claim result.size == books.size.ceil_div(7)
 
-  // The three figures that the cooperative watches are the sums of just that week's days.
+  // Each of a cart's figures is the sum of just that week's days.
   claim every index, week in result {
-    every cart in 0..carts {
-      adds_up(week.carts[cart], books[7 * index..min(7 * index + 7, books.size)], cart)
-    }
+    days = books[7 * index..min(7 * index + 7, books.size)]
+    week.days == days.size
+      and week.carts.size == carts
+      and every cart in 0..carts { is_sum_of(week.carts[cart], days.map(day => day[cart])) }
   }
 
   List.filled_by(books.size.ceil_div(days_per_week), index => {
@@ -28,12 +29,6 @@ pub fn weeks_in(books: [List<Tally>], carts: Size) -> List<Week> {
       carts: List.filled_by(carts, cart => total(days.map(day => day[cart]))),
     }
   })
-}
-
-spec fn adds_up(week: Tally, days: [List<Tally>], cart: Int) -> Bool {
-  week.fees == days.sum(day => day[cart].fees)
-    and week.recycling_income == days.sum(day => day[cart].recycling_income)
-    and week.separating_time == days.sum(day => day[cart].separating_time)
 }
 
 pub fn Week.meets_goal(self) -> Bool {
