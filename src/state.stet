@@ -36,13 +36,16 @@ pub State is saved_state.Stored {
 
     own_games = games.all_changes(before.games, ((player, _), _, row) => is_own(tx, player, row))
     own_days = days.all_changes(before.days, ((player, _, _), _, row) => is_own(tx, player, row))
-    tx.guard_rule("a player can change only their own games", own_games and own_days)
+    kept_own = tx.keeps_rule("a player can change only their own games", own_games and own_days)
+    proved require kept_own
 
     history_stands = days.all_changes(
       before.days,
       ((player, id, _), was, _) => was is none or not games.has((player, id)),
     )
-    tx.guard_rule("a played day stands for as long as its game does", history_stands)
+    kept_history_stands =
+      tx.keeps_rule("a played day stands for as long as its game does", history_stands)
+    proved require kept_history_stands
 
     tx.guard_rule(
       "a player's games are within the quota",
