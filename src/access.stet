@@ -25,8 +25,11 @@ pub fn writer_for(tx: Tx) -> Viewer {
 
 pub fn Viewer.key(self, game_id: Str) -> (Text, Text) { (@reader.owner, game_id) }
 
+// This is none if the row is someone else's.
+pub fn Viewer.try_open<T>(self, row: Private<T>) -> read T? { row.read(@reader) }
+
 fn Viewer.open<T>(self, row: Private<T>) -> read T {
-  row.read(@reader) else panic("a row is filed under its owner")
+  @try_open(row) else panic("a row is filed under its owner")
 }
 
 // Describes each of the viewer's games, given its id. They're read in place, since a game with a

@@ -32,6 +32,7 @@ pub type Game {
   claim every method except [play_day] {
     @doorsteps == old @doorsteps and @habits == old @habits and @books == old @books
   }
+  claim every method { @ward == old @ward }
 
 pub Game is store.Row
 pub Game is Equal
@@ -49,6 +50,8 @@ pub data Day {
 pub data YearIsOver {}
 
 pub fn Game.new(seed: Seed, size: WardSize) -> Game {
+  claim result.books.is_empty() and result.doorsteps.all(doorstep => doorstep.is_empty())
+
   ward = Ward.invent(seed, size)
   var rng = random.stream(seed, 0)  // The mornings have the streams from 1 on.
   Game {
@@ -75,10 +78,19 @@ pub fn Game.weeks(self) -> List<Week> { weeks_in(@books, @ward.size.carts) }
 
 pub fn Game.next_morning(self) -> Morning { Morning.of(@ward, @days_played() + 1) }
 
+// Whether this game has the earlier one's ward and all of its books, and the same habits and bags
+// too unless a day has been added.
+pub fn Game.follows(self, earlier: Game) -> Bool {
+  @ward == earlier.ward
+    and @books.first_items(earlier.books.size) == earlier.books
+    and (@books.size > earlier.books.size
+      or (@habits == earlier.habits and @doorsteps == earlier.doorsteps))
+}
+
 pub fn Game.play_day(edit self) -> Day {
   claim fails == ((old @books).size >= 364)
   claim if fails { identical(self, old self) }
-  claim @ward == old @ward and @plan == old @plan
+  claim @plan == old @plan
   claim if succeeds { result.conditions == (old self).next_morning().conditions }
   claim if succeeds {
     @days_played() == (old @books).size + 1 and result.number == @days_played()

@@ -141,6 +141,20 @@ test "every day passes inspection, whatever the plan" (seed: Seed) {
   }
 }
 
+test "a game doesn't follow from one whose ward, books, habits or bags it has lost" {
+  var earlier = Game(7, :small)
+  _ = earlier.play_day()
+  var later = copy earlier
+  _ = later.play_day()
+  expect earlier.follows(earlier) and later.follows(earlier) and not earlier.follows(later)
+
+  fresh = Game(7, :small)
+  expect not Game { ..earlier, habits: fresh.habits }.follows(earlier)
+  expect not Game { ..earlier, doorsteps: fresh.doorsteps }.follows(earlier)
+  expect not Game { ..later, books: later.books.reversed() }.follows(earlier)
+  expect not Game { ..later, ward: Ward { ..later.ward, seed: 8 } }.follows(earlier)
+}
+
 test "a game ends after 52 weeks" {
   var game = Game(7, :small)
   for number in 1..=364 { expect game.play_day().number == number }

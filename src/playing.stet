@@ -34,7 +34,7 @@ fn play_day(caller: SignedIn<Text>, request: Request, id: Str) -> Response {
 fn play_week(caller: SignedIn<Text>, request: Request, id: Str) -> Response {
   database.write(request, caller, (state, tx) => {
     var game = access.game(state, access.writer_for(tx), id)
-    days = List.filled_by(days_per_week - game.days_played() % days_per_week, _ => play(edit game))
+    days = play_days(edit game, days_per_week - game.days_played() % days_per_week)
     report = views.week_reports(game.weeks()).last() else panic("a week was just played")
     save(edit state, tx, id, game, days)
     Created(report).respond()
@@ -45,6 +45,22 @@ fn play(edit game: Game) -> Day {
   game.play_day() catch YearIsOver(_) {
     fail error.conflict("All 52 weeks of this game have been played.", code: "year_is_over")
   }
+}
+
+fn play_days(edit game: Game, count: Size) -> List<Day> {
+  claim game.ward == (old game).ward
+  claim if succeeds {
+    game.books == (old game).books + result.map(day => day.tallies) and result.size == count
+  }
+
+  var days = List<Day>()
+  for _ in 0..count {
+    invariant game.books == (old game).books + days.map(day => day.tallies)
+
+    days.push(play(edit game))
+  }
+
+  days
 }
 
 fn save(edit state: State, tx: Tx, id: Str, take game: Game, take new_days: List<Day>) {

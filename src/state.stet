@@ -2,6 +2,7 @@
 import server/private_rows { Private }
 import server/saved_state { Tx }
 import server/store
+import ./access { Viewer }
 import ./game { Day, Game }
 
 const max_games = 20
@@ -47,6 +48,11 @@ pub State is saved_state.Stored {
       tx.keeps_rule("a played day stands for as long as its game does", history_stands)
     proved require kept_history_stands
 
+    viewer = access.writer_for(tx)
+    go_forward = games.all_changes(before.games, (_, was, now) => goes_forward(viewer, was, now))
+    kept_forward = tx.keeps_rule("a saved game only goes forward", go_forward)
+    proved require kept_forward
+
     tx.guard_rule(
       "a player's games are within the quota",
       games.count_under(tx.user_id) <= max(max_games, before.games.count_under(tx.user_id)),
@@ -58,4 +64,11 @@ pub State is saved_state.Stored {
 // Whether a changed row is filed under whoever made the change, and only they can read it.
 fn is_own<T>(tx: Tx, player: Str, row: Private<T>?) -> Bool {
   player == tx.user_id and (row is none or row?.owner == player)
+}
+
+// A game is saved with no days played, and each later version follows from the one before.
+fn goes_forward(viewer: Viewer, was: Private<Game>?, now: Private<Game>?) -> Bool {
+  later = viewer.try_open(now else return true) else return false
+  earlier = viewer.try_open(was else return later.days_played() == 0) else return false
+  later.follows(earlier)
 }

@@ -13,7 +13,7 @@ fn first_day() -> Day {
 fn is_allowed(player: Str, make_edit: fn(edit State)) -> Bool {
   var before = State {}
   add_game(edit before, "ann", 0)
-  add_day(edit before, "ann", 1)
+  save_play(edit before, "ann", sample, 1)
   var after = copy before, tx = saved_state.fake_tx(player, Moment.epoch())
   make_edit(edit after)
   saved_state.run_rules(before, after, edit tx)
@@ -26,6 +26,31 @@ fn add_game(edit state: State, player: Str, number: Int) {
 
 fn add_day(edit state: State, player: Str, number: Int) {
   state.days.put((player, "0", number), Private(player, first_day()))
+}
+
+fn put_game(edit state: State, game: Game) { state.games.put(("ann", "0"), Private("ann", game)) }
+
+fn after_days(take game: Game, count: Size) -> Game {
+  for _ in 0..count {
+    _ = game.play_day() catch _ { panic("the year isn't over") }
+  }
+
+  game
+}
+
+// Plays on from `game`, and saves that as the player's game "0", with the new days' records.
+fn save_play(edit state: State, player: Str, take game: Game, count: Size) {
+  for _ in 0..count {
+    day = game.play_day() catch _ { panic("the year isn't over") }
+    state.days.put((player, "0", day.number), Private(player, day))
+  }
+
+  state.games.put((player, "0"), Private(player, game))
+}
+
+fn with_talks(take game: Game) -> Game {
+  game.replan(game.plan.walks, [0, 1, 2]) catch _ { panic("only the talks are new") }
+  game
 }
 
 test "a player can change only their own games" {
@@ -41,6 +66,34 @@ test "a played day stands for as long as its game does" {
   expect is_allowed("ann", state => add_day(edit state, "ann", 2))
   expect not is_allowed("ann", state => state.days.put(("ann", "0", 1), other))
   expect not is_allowed("ann", state => state.days.remove(("ann", "0", 1)))
+}
+
+test "a saved game can be replanned and played on" {
+  saved = after_days(sample, 1)
+  expect is_allowed("ann", state => put_game(edit state, with_talks(saved)))
+  expect is_allowed("ann", state => save_play(edit state, "ann", saved, each(1, 6)))
+}
+
+test "an older game, a fresh one or one with another past can't take a saved game's place" {
+  other = each(
+    sample,
+    Game(2, :small),
+    after_days(Game(2, :small), 2),
+    after_days(with_talks(sample), 1),
+    after_days(with_talks(sample), 2),
+  )
+  expect not is_allowed("ann", state => put_game(edit state, other))
+
+  // Deleting it first, in the same change, makes no difference.
+  expect not is_allowed("ann", state => {
+    state.games.remove(("ann", "0"))
+    put_game(edit state, other)
+  })
+}
+
+test "a new game has no days played" {
+  expect is_allowed("bo", state => save_play(edit state, "bo", sample, 0))
+  expect not is_allowed("bo", state => save_play(edit state, "bo", sample, 1))
 }
 
 test "a player has at most 20 games" {
