@@ -6,7 +6,7 @@ import server/private_rows { Private }
 import server/saved_state { Tx }
 import server/verbs { Verbs }
 import ./access
-import ./game { Day, Game, YearIsOver }
+import ./game { Game, play_days, Played, YearIsOver }
 import ./state { database, State }
 import ./views { DayLog, HouseholdView, WeekReport }
 import ./weeks { days_per_week }
@@ -22,10 +22,9 @@ pub fn add_routes(edit router: http.Router<Text>) {
 
 fn play_day(caller: SignedIn<Text>, request: Request, id: Str) -> Response {
   database.write(request, caller, (state, tx) => {
-    var game = access.game(state, access.writer_for(tx), id)
-    day = play(edit game)
-    summary = views.day_summary(day)
-    save(edit state, tx, id, game, [day])
+    played = play(access.game(state, access.writer_for(tx), id), 1)
+    summary = views.day_summary(played.days[0])
+    save(edit state, tx, id, played)
     Created(summary).respond()
   })
 }
@@ -33,39 +32,25 @@ fn play_day(caller: SignedIn<Text>, request: Request, id: Str) -> Response {
 // Plays what's left of the week under the standing plan.
 fn play_week(caller: SignedIn<Text>, request: Request, id: Str) -> Response {
   database.write(request, caller, (state, tx) => {
-    var game = access.game(state, access.writer_for(tx), id)
-    days = play_days(edit game, days_per_week - game.days_played() % days_per_week)
-    report = views.week_reports(game.weeks()).last() else panic("a week was just played")
-    save(edit state, tx, id, game, days)
+    game = access.game(state, access.writer_for(tx), id)
+    days_left = days_per_week - game.days_played() % days_per_week
+    played = play(game, days_left)
+    report = views.week_reports(played.game.weeks()).last() else panic("a week was just played")
+    save(edit state, tx, id, played)
     Created(report).respond()
   })
 }
 
-fn play(edit game: Game) -> Day {
-  game.play_day() catch YearIsOver(_) {
+fn play(take game: Game, count: Size) -> Played {
+  play_days(game, count) catch YearIsOver(_) {
     fail error.conflict("All 52 weeks of this game have been played.", code: "year_is_over")
   }
 }
 
-fn play_days(edit game: Game, count: Size) -> List<Day> {
-  claim game.ward == (old game).ward
-  claim if succeeds {
-    game.books == (old game).books + result.map(day => day.tallies) and result.size == count
-  }
-
-  var days = List<Day>()
-  for _ in 0..count {
-    invariant game.books == (old game).books + days.map(day => day.tallies)
-
-    days.push(play(edit game))
-  }
-
-  days
-}
-
-fn save(edit state: State, tx: Tx, id: Str, take game: Game, take new_days: List<Day>) {
+fn save(edit state: State, tx: Tx, id: Str, take played: Played) {
+  Played { game, days } = take played
   state.games.put((tx.user_id, id), Private(tx.user_id, game))
-  for day in take new_days {
+  for day in take days {
     state.days.insert((tx.user_id, id, day.number), Private(tx.user_id, day))
   }
 }
@@ -87,9 +72,8 @@ fn show_log(caller: SignedIn<Text>, request: Request, id: Str, which: WhichDay) 
 // Shows the log that the next day would have under the standing plan, and saves nothing.
 fn preview(caller: SignedIn<Text>, request: Request, id: Str) -> DayLog {
   database.read(request, state => {
-    var game = access.game(state, access.viewer_for(caller), id)
-    day = play(edit game)
-    views.day_log(game.ward.streets, day)
+    played = play(access.game(state, access.viewer_for(caller), id), 1)
+    views.day_log(played.game.ward.streets, played.days[0])
   })
 }
 

@@ -3,7 +3,7 @@ import server/private_rows { Private }
 import server/saved_state { Tx }
 import server/store
 import ./access { Viewer }
-import ./game { Day, Game }
+import ./game { Day, Game, play_days }
 
 const max_games = 20
 
@@ -53,6 +53,9 @@ pub State is saved_state.Stored {
     kept_forward = tx.keeps_rule("a saved game only goes forward", go_forward)
     proved require kept_forward
 
+    // This one is only proved, since checking it would play each day twice.
+    proved require tx.skips_proof or new_days_were_played(viewer, before, after)
+
     tx.guard_rule(
       "a player's games are within the quota",
       games.count_under(tx.user_id) <= max(max_games, before.games.count_under(tx.user_id)),
@@ -71,4 +74,22 @@ fn goes_forward(viewer: Viewer, was: Private<Game>?, now: Private<Game>?) -> Boo
   later = viewer.try_open(now else return true) else return false
   earlier = viewer.try_open(was else return later.days_played() == 0) else return false
   later.follows(earlier)
+}
+
+// If a saved game has gained days, it's just what playing them makes of the game that was saved
+// before, and each of them is saved with its own record.
+spec fn new_days_were_played(viewer: Viewer, before: State, after: State) -> Bool {
+  every player: Text, id: Text {
+    if before.games.row((player, id)) is some(was)
+        and after.games.row((player, id)) is some(now)
+        and viewer.try_open(was) is some(earlier)
+        and viewer.try_open(now) is some(later)
+        and later.books.size > earlier.books.size {
+      if play_days(earlier, later.books.size - earlier.books.size) returns played {
+        identical(played.game, later) and every day in played.days {
+          after.days.row((player, id, day.number)) is some(row) and viewer.try_open(row) == day
+        }
+      }
+    }
+  }
 }

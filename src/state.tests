@@ -30,7 +30,7 @@ fn add_day(edit state: State, player: Str, number: Int) {
 
 fn put_game(edit state: State, game: Game) { state.games.put(("ann", "0"), Private("ann", game)) }
 
-fn after_days(take game: Game, count: Size) -> Game {
+fn played_on(take game: Game, count: Size) -> Game {
   for _ in 0..count {
     _ = game.play_day() catch _ { panic("the year isn't over") }
   }
@@ -69,7 +69,7 @@ test "a played day stands for as long as its game does" {
 }
 
 test "a saved game can be replanned and played on" {
-  saved = after_days(sample, 1)
+  saved = played_on(sample, 1)
   expect is_allowed("ann", state => put_game(edit state, with_talks(saved)))
   expect is_allowed("ann", state => save_play(edit state, "ann", saved, each(1, 6)))
 }
@@ -78,9 +78,9 @@ test "an older game, a fresh one or one with another past can't take a saved gam
   other = each(
     sample,
     Game(2, :small),
-    after_days(Game(2, :small), 2),
-    after_days(with_talks(sample), 1),
-    after_days(with_talks(sample), 2),
+    played_on(Game(2, :small), 2),
+    played_on(with_talks(sample), 1),
+    played_on(with_talks(sample), 2),
   )
   expect not is_allowed("ann", state => put_game(edit state, other))
 
