@@ -53,6 +53,20 @@ pub State is saved_state.Stored {
     kept_forward = tx.keeps_rule("a saved game only goes forward", go_forward)
     proved require kept_forward
 
+    // A record is added only with its day, and doesn't outlast its game.
+    no_stray_days = days.all_changes(
+      before.days,
+      ((player, id, number), was, _) => was is not none
+        or before.days_played(viewer, (player, id))
+          < number
+          <= after.days_played(viewer, (player, id)),
+    )
+    no_days_left = games.all_changes(
+      before.games,
+      (key, _, now) => now is not none or days.count_under(key) == 0,
+    )
+    tx.guard_rule("only a saved game's days have records", no_stray_days and no_days_left)
+
     // This one is only proved, since checking it would play each day twice.
     proved require tx.skips_proof or new_days_were_played(viewer, before, after)
 
@@ -67,6 +81,11 @@ pub State is saved_state.Stored {
 // Whether a changed row is filed under whoever made the change, and only they can read it.
 fn is_own<T>(tx: Tx, player: Str, row: Private<T>?) -> Bool {
   player == tx.user_id and (row is none or row?.owner == player)
+}
+
+// This is 0 if the viewer has no such game.
+fn State.days_played(self, viewer: Viewer, key: (Text, Text)) -> Size {
+  @games.read(key, row => viewer.try_open(row)?.days_played() else 0) else 0
 }
 
 // A game is saved with no days played, and each later version follows from the one before.

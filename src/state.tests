@@ -63,7 +63,7 @@ test "a player can change only their own games" {
 
 test "a played day stands for as long as its game does" {
   other = Private("ann", Day { ..first_day(), experiences: [] })
-  expect is_allowed("ann", state => add_day(edit state, "ann", 2))
+  expect is_allowed("ann", state => save_play(edit state, "ann", played_on(sample, 1), 1))
   expect not is_allowed("ann", state => state.days.put(("ann", "0", 1), other))
   expect not is_allowed("ann", state => state.days.remove(("ann", "0", 1)))
 }
@@ -88,6 +88,16 @@ test "an older game, a fresh one or one with another past can't take a saved gam
   expect not is_allowed("ann", state => {
     state.games.remove(("ann", "0"))
     put_game(edit state, other)
+  })
+}
+
+test "only a saved game's days have records" {
+  expect not is_allowed("ann", state => add_day(edit state, "ann", each(0, 2)))
+  expect not is_allowed("bo", state => add_day(edit state, "bo", 1))
+  expect not is_allowed("ann", state => state.games.remove(("ann", "0")))
+  expect not is_allowed("ann", state => {
+    save_play(edit state, "ann", played_on(sample, 1), 1)
+    add_day(edit state, "ann", 3)
   })
 }
 
