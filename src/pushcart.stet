@@ -31,12 +31,18 @@ pub type Pushcart {
   claim @unloaded.sum(bag => bag.wet + bag.dry) == @trips.sum(trip => trip.grams)
   claim every trip in @trips { takes_full_time(trip, @streets, @pace) }
   claim @time >= shift_start + @trips.sum(trip => trip.ended - trip.began)
+  // The cart does nothing else until a trip has ended.
+  claim every trip in @trips { trip.ended <= @time }
+  claim one_at_a_time(@trips)
+
+pub spec fn one_at_a_time(trips: [Trip]) -> Bool {
+  every i in 1..trips.size { trips[i - 1].ended <= trips[i].began }
+}
 
 pub spec fn takes_full_time(trip: Trip, streets: Streets, pace: Int) -> Bool {
   there = streets.distance(trip.from, streets.transfer_point())
   back = streets.distance(streets.transfer_point(), trip.to)
-  trip.metres == there + back
-    and (trip.ended - trip.began - unloading_time) * 100 >= (there + back) * pace
+  trip.metres == there + back and (trip.ended - trip.began - 300) * 100 >= (there + back) * pace
 }
 
 pub fn Pushcart.new(streets: read Streets, pace: Pace) -> Pushcart {
@@ -70,6 +76,9 @@ pub fn Pushcart.collect(edit self, edit doorstep: List<Bag>) {
     (old @trips).has(trip) or (trip.from == @place and trip.to == @place)
   }
 
+  claim @time >= old @time
+  claim every trip in @trips { (old @trips).has(trip) or trip.began >= old @time }
+
   while doorstep.first() is some(bag) {
     invariant @unloaded + @load + doorstep == old @unloaded + old @load + old doorstep
     invariant doorstep.size <= (old doorstep).size
@@ -89,6 +98,7 @@ pub fn Pushcart.finish(edit self) {
   claim @load.is_empty() and @unloaded == old @unloaded + old @load
   claim @place == @streets.transfer_point()
   claim every trip in @trips { (old @trips).has(trip) or trip.from == old @place }
+  claim every trip in @trips { (old @trips).has(trip) or trip.began >= old @time }
 
   home = @streets.transfer_point()
   if @load.is_empty() { @walk_to(home) } else { @unload_and_go_to(home) }

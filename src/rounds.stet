@@ -4,7 +4,7 @@ import ./clock { minute, Seconds, shift_start }
 import ./habits { Experience }
 import ./morning { Morning }
 import ./plan { Leg, Plan }
-import ./pushcart { capacity, Pushcart, takes_full_time, Trip }
+import ./pushcart { one_at_a_time, Pushcart, takes_full_time, Trip }
 import ./ward { Ward }
 
 const knocking_time = 45
@@ -42,10 +42,20 @@ pub spec fn delivered(bag: Bag, rounds: [Round]) -> Int {
 // The cart was never overloaded, and what it delivered went by trips that took their full time.
 pub spec fn is_honest(round: Round, ward: Ward, pace: Int) -> Bool {
   every trip in round.trips {
-    trip.grams <= capacity and takes_full_time(trip, ward.streets, pace)
+    trip.grams <= 40_000 and takes_full_time(trip, ward.streets, pace)
   }
     and round.delivered.sum(bag => bag.wet + bag.dry) == round.trips.sum(trip => trip.grams)
     and round.ended >= shift_start + round.trips.sum(trip => trip.ended - trip.began)
+    and every visit in round.visits { visit.load <= 40_000 }
+    and every trip in round.trips { trip.ended <= round.ended }
+    and one_at_a_time(round.trips)
+    and no_knock_during(round.trips, round.visits)
+}
+
+spec fn no_knock_during(trips: [Trip], visits: [Visit]) -> Bool {
+  every trip in trips {
+    every visit in visits { visit.at < trip.began or visit.at >= trip.ended }
+  }
 }
 
 // No bag has come to a doorstep, so those that are left are still at their own households.
@@ -131,6 +141,9 @@ fn make_round(
       waiting(bag, doorsteps) + taken(bag, cart) == waiting(bag, old doorsteps)
     }
 
+    invariant every visit in visits { visit.at < cart.time and visit.load <= 40_000 }
+    invariant no_knock_during(cart.trips, visits)
+
     if cart.is_shift_over() { break }
     match stop {
       :corner(corner) => cart.walk_to(:corner(corner))
@@ -168,6 +181,8 @@ fn knock(
   claim every bag in doorstep { (old doorstep).has(bag) }
   claim if not is_home { result.outcome is :nobody_home and doorstep == old doorstep }
   claim if result.outcome is :collected | :talked { doorstep.is_empty() }
+  claim result.at == (old cart).time and result.at < cart.time and result.load <= 40_000
+  claim every trip in cart.trips { (old cart).trips.has(trip) or trip.began > result.at }
 
   (at, bags_before) = (cart.time, doorstep.size)
   cart.stand(knocking_time)
