@@ -7,7 +7,10 @@ import ./bags { Bag }
 import ./habits { Experience, Habit }
 import ./morning { Conditions, Morning }
 import ./plan { Leg, Plan }
-import ./rounds { delivered, experience_of, is_honest, make_rounds, Round, waiting }
+import ./rounds {
+  answered_by_those_home, delivered, experience_of, is_honest, make_rounds, opened_its_door, Round,
+  waiting,
+}
 import ./tally { accounts_for, counts_up, Tally }
 import ./ward { Seed, Ward, WardSize }
 import ./weeks { Week, weeks_in }
@@ -121,6 +124,20 @@ pub fn Game.play_day(edit self) -> Day {
   claim if succeeds {
     every household, doorstep in @doorsteps {
       if result.experiences[household] is :collected(_, _) { doorstep.is_empty() }
+    }
+  }
+
+  // Just those who are home answer a knock, and everyone else keeps all of their bags.
+  claim if succeeds {
+    every round in result.rounds {
+      answered_by_those_home(round.visits, @ward, (old self).next_morning())
+    }
+  }
+
+  claim if succeeds {
+    every household, doorstep in @doorsteps {
+      (old @doorsteps)[household].is_prefix_of(doorstep)
+        or any round in result.rounds { opened_its_door(household, round.visits) }
     }
   }
 

@@ -74,6 +74,26 @@ pub spec fn cleared_their_doors(visits: [Visit], doorsteps: [List<Bag>]) -> Bool
   }
 }
 
+// A knock is answered just if the household is here today, and keeps that hour. 30,600 is 08:30.
+pub spec fn answered_by_those_home(visits: [Visit], ward: Ward, morning: Morning) -> Bool {
+  every visit in visits {
+    (visit.outcome is not :nobody_home)
+      == (morning.waste.get(visit.household) is some(some(_))
+        and match ward.households.get(visit.household)?.routine {
+          some(:all_morning) => true
+          some(:leaves_early) => visit.at < 30_600
+          some(:opens_late) => visit.at >= 30_600
+          none => false
+        })
+  }
+}
+
+pub spec fn opened_its_door(household: Int, visits: [Visit]) -> Bool {
+  any visit in visits {
+    visit.household == household and visit.outcome is not :nobody_home
+  }
+}
+
 // Returns a Round for each cart. One whose collector is absent stays at the transfer point.
 pub fn make_rounds(
   ward: Ward,
@@ -89,6 +109,11 @@ pub fn make_rounds(
   claim only_lost_bags(old doorsteps, doorsteps)
   claim every round in result { cleared_their_doors(round.visits, doorsteps) }
   claim every round in result { is_honest(round, ward, morning.conditions.weather.pace) }
+  claim every round in result { answered_by_those_home(round.visits, ward, morning) }
+  claim every household, doorstep in doorsteps {
+    doorstep == (old doorsteps)[household]
+      or any round in result { opened_its_door(household, round.visits) }
+  }
 
   var rounds = List<Round>()
   for cart, walk in plan.walks {
@@ -133,6 +158,10 @@ fn make_round(
   claim only_lost_bags(old doorsteps, doorsteps)
   claim cleared_their_doors(result.visits, doorsteps)
   claim is_honest(result, ward, morning.conditions.weather.pace)
+  claim answered_by_those_home(result.visits, ward, morning)
+  claim every household, doorstep in doorsteps {
+    doorstep == (old doorsteps)[household] or opened_its_door(household, result.visits)
+  }
 
   var cart = Pushcart(ward.streets, morning.conditions.weather.pace), visits = List<Visit>()
   for stop in stops {
@@ -181,6 +210,7 @@ fn knock(
   claim every bag in doorstep { (old doorstep).has(bag) }
   claim if not is_home { result.outcome is :nobody_home and doorstep == old doorstep }
   claim if result.outcome is :collected | :talked { doorstep.is_empty() }
+  claim result.household == household and (result.outcome is :nobody_home) == not is_home
   claim result.at == (old cart).time and result.at < cart.time and result.load <= 40_000
   claim every trip in cart.trips { (old cart).trips.has(trip) or trip.began > result.at }
 
