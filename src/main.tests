@@ -187,6 +187,24 @@ test "days that are asked for at once are played one after another" with scenari
   })
 }
 
+test "a plan that's saved while days are played loses no day, and isn't lost" with scenarios {
+  with_server(() => {
+    ann = sign_up("ann")
+    game = new_game(ann)
+    plan = SentPlan { ..plan_of(ann, game), talks: [1, 2] }
+    statuses = simulate(only: [], () => tasks.map_index(3, index => if index == 1 {
+      ann.put("{game}/plan", json.encode(plan)).status()
+    } else {
+      ann.post("{game}/days", "").status()
+    }))
+
+    expect statuses == [201, 200, 201] and plan_of(ann, game) == plan
+    expect ann.get(game).int_at("days_played") == 2
+    expect units_at(ann.get("{game}/weeks"), "weeks.0.total.fees")
+      == [1, 2].sum(number => units_at(ann.get("{game}/log?day={number}"), "total.fees"))
+  })
+}
+
 fn play_once(player: TestClient, game: Str, key: Int) -> Reply {
   player.with_header("idempotency-key", "key-{key}").post("{game}/days", "")
 }
