@@ -3,7 +3,9 @@ import json
 import tasks
 import server/access_test { Customer }
 import server/request_search
-import server/scenarios { Reply, TestClient, anonymous, as_user, day, kill, start, wait }
+import server/scenarios {
+  Reply, TestClient, anonymous, as_user, count_files_containing, day, kill, start, wait,
+}
 import server/two_worlds
 import ./ward { Ward }
 
@@ -425,5 +427,18 @@ test "an old session needs the password to delete the account" with scenarios {
     wait(day)
     expect ann.delete("/me").status() == 403
     expect ann.call("DELETE", "/me", `{"password":"ann password"}`).status() == 204
+  })
+}
+
+test "deleting an account erases its games from the disk, and nobody else's" with scenarios {
+  with_server(() => {
+    (ann, bo) = (sign_up("ann"), sign_up("bo"))
+    ids = [ann, ann, bo].map(player => player.post("/games", `{"size":"small"}`).text_at("id"))
+    expect ann.post("/games/{ids[0]}/days", "").status() == 201
+    expect ids.all(id => count_files_containing(id) > 0)
+    expect ann.delete("/me").status() == 204
+    wait(day * 3)
+    expect ids.map(id => count_files_containing(id) > 0) == [false, false, true]
+    expect bo.get("/games/{ids[2]}").status() == 200
   })
 }

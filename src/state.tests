@@ -8,17 +8,18 @@ fn first_day() -> Day {
   game.play_day() catch _ { panic("a new game isn't over") }
 }
 
-// Whether the rules let `player` make this edit to a State in which Ann has played one day of one
-// game.
-fn is_allowed(player: Str, make_edit: fn(edit State)) -> Bool {
+// The first rule that `player` breaks by making this edit to a State in which Ann has played one
+// day of one game. A bad edit often breaks several, so a test has to say which it expects.
+fn refusal(player: Str, make_edit: fn(edit State)) -> Text? {
   var before = State {}
-  add_game(edit before, "ann", 0)
   save_play(edit before, "ann", sample, 1)
   var after = copy before, tx = saved_state.fake_tx(player, Moment.epoch())
   make_edit(edit after)
   saved_state.run_rules(before, after, edit tx)
-  tx.broken_rule is none
+  tx.broken_rule.map(rule => "{rule.text()}")
 }
+
+fn is_allowed(player: Str, make_edit: fn(edit State)) -> Bool { refusal(player, make_edit) is none }
 
 fn add_game(edit state: State, player: Str, number: Int) {
   state.games.put((player, "{number}"), Private(player, sample))
@@ -54,18 +55,22 @@ fn with_talks(take game: Game) -> Game {
 }
 
 test "a player can change only their own games" {
+  rule = "a player can change only their own games"
   expect is_allowed("ann", state => state.remove_game("ann", "0"))
-  expect not is_allowed("bo", state => state.remove_game("ann", "0"))
-  expect not is_allowed("bo", state => add_game(edit state, "ann", 1))
-  expect not is_allowed("bo", state => state.games.insert(("bo", "1"), Private("ann", sample)))
-  expect not is_allowed("bo", state => add_day(edit state, "ann", 2))
+  expect refusal("bo", state => state.remove_game("ann", "0")) == rule
+  expect refusal("bo", state => add_game(edit state, "ann", 1)) == rule
+  expect refusal("bo", state => state.games.insert(("bo", "1"), Private("ann", sample))) == rule
+  expect refusal("bo", state => add_day(edit state, "ann", 2)) == rule
+  expect refusal("bo", state => state.days.insert(("bo", "0", 1), Private("ann", first_day())))
+    == rule
 }
 
 test "a played day stands for as long as its game does" {
+  rule = "a played day stands for as long as its game does"
   other = Private("ann", Day { ..first_day(), experiences: [] })
   expect is_allowed("ann", state => save_play(edit state, "ann", played_on(sample, 1), 1))
-  expect not is_allowed("ann", state => state.days.put(("ann", "0", 1), other))
-  expect not is_allowed("ann", state => state.days.remove(("ann", "0", 1)))
+  expect refusal("ann", state => state.days.put(("ann", "0", 1), other)) == rule
+  expect refusal("ann", state => state.days.remove(("ann", "0", 1))) == rule
 }
 
 test "a saved game can be replanned and played on" {
@@ -75,6 +80,7 @@ test "a saved game can be replanned and played on" {
 }
 
 test "an older game, a fresh one or one with another past can't take a saved game's place" {
+  rule = "a saved game only goes forward"
   other = each(
     sample,
     Game(2, :small),
@@ -82,33 +88,36 @@ test "an older game, a fresh one or one with another past can't take a saved gam
     played_on(with_talks(sample), 1),
     played_on(with_talks(sample), 2),
   )
-  expect not is_allowed("ann", state => put_game(edit state, other))
+  expect refusal("ann", state => put_game(edit state, other)) == rule
 
   // Deleting it first, in the same change, makes no difference.
-  expect not is_allowed("ann", state => {
+  expect refusal("ann", state => {
     state.games.remove(("ann", "0"))
     put_game(edit state, other)
-  })
+  }) == rule
 }
 
 test "only a saved game's days have records" {
-  expect not is_allowed("ann", state => add_day(edit state, "ann", each(0, 2)))
-  expect not is_allowed("bo", state => add_day(edit state, "bo", 1))
-  expect not is_allowed("ann", state => state.games.remove(("ann", "0")))
-  expect not is_allowed("ann", state => {
+  rule = "only a saved game's days have records"
+  expect refusal("ann", state => add_day(edit state, "ann", each(0, 2))) == rule
+  expect refusal("bo", state => add_day(edit state, "bo", 1)) == rule
+  expect refusal("ann", state => state.games.remove(("ann", "0"))) == rule
+  expect refusal("ann", state => {
     save_play(edit state, "ann", played_on(sample, 1), 1)
     add_day(edit state, "ann", 3)
-  })
+  }) == rule
 }
 
 test "a new game has no days played" {
+  rule = "a saved game only goes forward"
   expect is_allowed("bo", state => save_play(edit state, "bo", sample, 0))
-  expect not is_allowed("bo", state => save_play(edit state, "bo", sample, 1))
+  expect refusal("bo", state => save_play(edit state, "bo", sample, 1)) == rule
 }
 
 test "a player has at most 20 games" {
+  rule = "You have too many games. Delete one first."
   expect is_allowed("ann", state => for i in 1..20 { add_game(edit state, "ann", i) })
-  expect not is_allowed("ann", state => for i in 1..21 { add_game(edit state, "ann", i) })
+  expect refusal("ann", state => for i in 1..21 { add_game(edit state, "ann", i) }) == rule
 }
 
 test "a removed player's games are deleted, and nobody else's are" {
@@ -118,6 +127,7 @@ test "a removed player's games are deleted, and nobody else's are" {
     add_day(edit state, player, 1)
   }
 
+  add_game(edit state, "ann", 1)
   state.remove_member(edit tx, "ann")
   expect state.games.all().keys() == [("bo", "0")] and state.days.all().keys() == [("bo", "0", 1)]
 }
