@@ -48,6 +48,29 @@ test "a game needs a player, a known size and a seed that's in range" with scena
   })
 }
 
+test "a game has the seed and size that were asked for, and shows all of its carts" with scenarios {
+  (size, carts) = each(("small", 2), ("medium", 3), ("large", 6))
+  with_server(() => {
+    ann = sign_up("ann")
+    game = new_game(ann, json.object().put("seed", 12).put("size", size).finish())
+    expect ann.get(game).int_at("seed") == 12 and ann.get(game).text_at("size") == size
+    expect ann.get("{game}/ward").int_at("carts") == carts
+    played = ann.post("{game}/days", "")
+    for (page, path) in [("plan", "walks"), ("log", "carts"), ("weeks", "weeks.0.carts")] {
+      expect ann.get("{game}/{page}").int_at("{path}.size") == carts
+    }
+
+    expect ann.get("{game}/weeks").json_at("weeks.0.total") == played.json_at("total")
+  })
+}
+
+test "games that are started without a seed get different ones" with scenarios {
+  with_server(() => {
+    ann = sign_up("ann")
+    expect ann.post("/games", `{}`).int_at("seed") != ann.post("/games", `{}`).int_at("seed")
+  })
+}
+
 test "two players who start from one seed get the same ward" with scenarios {
   with_server(() => {
     (ann, bo) = (sign_up("ann"), sign_up("bo"))
@@ -129,6 +152,23 @@ test "a plan is saved as it was sent, and a refused one changes nothing" with sc
 
     expect ann.put("{game}/plan", json.encode(SentPlan { ..plan, talks: [0] })).status() == 400
     expect plan_of(ann, game) == plan
+  })
+}
+
+test "the map shows the saved plan, and names the transfer point" with scenarios {
+  with_server(() => {
+    ann = sign_up("ann")
+    game = new_game(ann)
+    walks = plan_of(ann, game).walks
+    expect not ann.get("{game}/map").body.words().has("2.16")
+    _ = ann.put("{game}/plan", json.encode(SentPlan {
+      walks: [[], walks[0] + walks[1]],
+      talks: [],
+    }))
+
+    map = ann.get("{game}/map").body
+    expect map.words().has("2.16") and not map.words().has("1.1")
+    expect map.contains("[D1] is the transfer point.")
   })
 }
 
@@ -297,7 +337,10 @@ test "after 52 weeks a game can be read, but not played" with scenarios {
   with_server(() => {
     ann = sign_up("ann")
     game = new_game(ann)
-    for week in 1..=52 { expect ann.post("{game}/weeks", "").int_at("week") == week }
+    for week in 1..=51 { expect ann.post("{game}/weeks", "").int_at("week") == week }
+    for _ in 0..6 { expect ann.post("{game}/days", "").status() == 201 }
+    expect ann.get(game).int_at("next_morning.day") == 364
+    expect ann.post("{game}/weeks", "").int_at("week") == 52
     for step in ["days", "weeks"] {
       expect ann.post("{game}/{step}", "").text_at("error") == "year_is_over"
     }
