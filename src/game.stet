@@ -6,14 +6,14 @@ import server/store
 import ./bags { Bag }
 import ./habits { Experience, Habit }
 import ./morning { Conditions, Morning }
-import ./plan { Leg, Plan }
+import ./plan { is_workable, Leg, Plan }
 import ./rounds {
   answered_by_those_home, delivered, experience_of, is_honest, make_rounds, opened_its_door, Round,
   waiting,
 }
 import ./tally { accounts_for, counts_up, Tally }
 import ./ward { Seed, Ward, WardSize }
-import ./weeks { Week, weeks_in }
+import ./weeks { add_up, Week, weeks_in }
 
 // A game can go on for 52 weeks. Its days are numbered from 1.
 pub const last_day = 364
@@ -70,6 +70,13 @@ pub fn Game.new(seed: Seed, size: WardSize) -> Game {
 
 // The plan stands, day after day, until it's replaced.
 pub fn Game.replan(edit self, take walks: List<List<Leg>>, talks: [Size]) {
+  claim succeeds == is_workable(@ward, old walks, talks)
+  claim if fails { identical(self, old self) }
+  claim if succeeds {
+    @plan.walks == old walks
+      and every household: Size { @plan.talks.has(household) == talks.has(household) }
+  }
+
   @plan = Plan(@ward, walks, talks)
 }
 
@@ -77,9 +84,17 @@ pub fn Game.days_played(self) -> Size { @books.size }
 
 pub fn Game.is_over(self) -> Bool { @days_played() >= last_day }
 
-pub fn Game.weeks(self) -> List<Week> { weeks_in(@books, @ward.size.carts) }
+pub fn Game.weeks(self) -> List<Week> {
+  claim add_up(result, @books, @ward.size.carts)
 
-pub fn Game.next_morning(self) -> Morning { Morning.of(@ward, @days_played() + 1) }
+  weeks_in(@books, @ward.size.carts)
+}
+
+pub fn Game.next_morning(self) -> Morning {
+  claim result.day == @books.size + 1
+
+  Morning.of(@ward, @days_played() + 1)
+}
 
 // Whether this game has the earlier one's ward and all of its books, and the same habits and bags
 // too unless a day has been added.

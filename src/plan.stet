@@ -53,6 +53,10 @@ pub fn Plan.new(ward: Ward, take walks: List<List<Leg>>, talks: [Size]) -> Plan 
     result.walks == old walks and result.lane_count == ward.streets.lanes.size
   }
 
+  claim if succeeds {
+    every household: Size { result.talks.has(household) == talks.has(household) }
+  }
+
   lane_count = ward.streets.lanes.size
   if walks.size != ward.size.carts { fail PlanError.wrong_number_of_walks }
   if walks.any(walk => walk.any(leg => leg.lane >= lane_count)) { fail PlanError.no_such_lane }
@@ -66,7 +70,7 @@ pub fn Plan.new(ward: Ward, take walks: List<List<Leg>>, talks: [Size]) -> Plan 
   Plan { lane_count, walks, talks: Set.of(talks).keys().sorted() }
 }
 
-spec fn is_workable(ward: Ward, walks: [List<Leg>], talks: [Size]) -> Bool {
+pub spec fn is_workable(ward: Ward, walks: [List<Leg>], talks: [Size]) -> Bool {
   walks.size == ward.size.carts
     and every walk in walks {
       every leg in walk { leg.lane < ward.streets.lanes.size }

@@ -10,17 +10,19 @@ pub const goal_served_percent = 90
 // `days` is less than 7 for a week that's still being played.
 pub data Week { days: Size, carts: List<Tally> }
 
-// `books` has a tally for each cart on each day played.
-pub fn weeks_in(books: [List<Tally>], carts: Size) -> List<Week> {
-  claim result.size == books.size.ceil_div(7)
-
-  // Each of a cart's figures is the sum of just that week's days.
-  claim every index, week in result {
+// Every day is in one week, and each of a cart's figures is the sum of just that week's days.
+pub spec fn add_up(weeks: [Week], books: [List<Tally>], carts: Int) -> Bool {
+  weeks.size == books.size.ceil_div(7) and every index, week in weeks {
     days = books[7 * index..min(7 * index + 7, books.size)]
     week.days == days.size
       and week.carts.size == carts
       and every cart in 0..carts { is_sum_of(week.carts[cart], days.map(day => day[cart])) }
   }
+}
+
+// `books` has a tally for each cart on each day played.
+pub fn weeks_in(books: [List<Tally>], carts: Size) -> List<Week> {
+  claim add_up(result, books, carts)
 
   List.filled_by(books.size.ceil_div(days_per_week), index => {
     days = books[index * days_per_week..].first_items(days_per_week)
