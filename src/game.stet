@@ -198,9 +198,16 @@ pub data Played { game: Game, days: List<Day> }
 pub fn play_days(take game: Game, count: Size) -> Played {
   claim fails == (count > 0 and (old game).books.size + count > 364)
   claim if succeeds {
-    result.game.ward == (old game).ward
-      and result.game.books == (old game).books + result.days.map(day => day.tallies)
-      and result.days.size == count
+    result.game.follows(old game) and result.game.plan == (old game).plan
+  }
+
+  claim if succeeds {
+    result.game.books == (old game).books + result.days.map(day => day.tallies)
+  }
+
+  claim if succeeds {
+    result.days.size == count
+      and result.game.books.size == (old game).books.size + count
       and every index, day in result.days { day.number == (old game).books.size + index + 1 }
   }
 
