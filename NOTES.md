@@ -16,6 +16,7 @@
 5. A plan gives every lane to exactly one cart.
 6. A weekly report adds up what happened on its days, and nothing else.
 7. Nobody else can see or change my game, and a day that I've played is never lost or rewritten.
+8. A saved game only goes forward: its habits, bags and books change only by playing days.
 
 ## Other rules that a player would notice
 - A game lasts at most 52 weeks, and can be played on after its goal is met. A player keeps at most

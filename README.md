@@ -77,24 +77,45 @@ Send an `idempotency-key` header when you play, and a retry won't play a second 
 
 ## What's proved, and what's only tested
 
-These are proved, for every plan and every morning:
-- A cart never carries more than it holds.
+These are proved of a day, for every plan and every morning:
+- A cart never carries more than 40 kg.
 - Whatever is unloaded goes by a trip, which starts where the cart is and takes at least the time to
-  walk its distance and unload. Finding the shortest distance is only tested, against a plain search.
+  walk its distance and unload. The cart makes no knock and no other trip until it's over. Finding
+  the shortest distance is only tested, against a plain search.
+- A knock is answered just when the household is home. One that didn't answer keeps all of its bags.
 - After a day, every bag is either at the transfer point or waiting at its own household, and none is
   counted twice. A household that's counted as served has no bags left.
 - Only playing a day changes a habit, and then only by the visit, or the lack of one, that the day's
   log shows at that household's own door. A day away changes nothing, a collection never does harm,
-  and a missed visit never helps.
-- A plan is accepted just when it has a walk for each cart, gives every lane to exactly one, and names
-  only real lanes and households.
-- Each cart's weekly fees, recycling income and separating time are the sums of that week's days.
-- A saved game or day can only be read for its own player. This trusts sign-in.
+  and a missed visit never helps. The exact amounts are only tested.
+- A day adds one entry to the books for each cart, and leaves the earlier ones alone. Its weights,
+  sales and times come from that cart's own round, at the prices above, and its fees and counts from
+  the households on its own lanes.
+- Across the ward, each collection brings just one fee. This takes it that every household is on one
+  of the ward's lanes, which is only tested.
 
-The store checks on every change that players alter only their own games, and that a played day isn't
-rewritten.
+These are proved of plans and reports:
+- A plan is accepted just when it has a walk for each cart, gives every lane to exactly one, and names
+  only real lanes and households. It then has just those walks and talks. Reading the lanes' names
+  and the households' numbers from a request is only tested.
+- Each of a cart's weekly figures is worked out from the sums of just that week's days. A report's
+  fees, recycling income and hours spent separating are those sums, for each cart and for the ward,
+  with the hours rounded. Showing its other figures, and writing it as JSON, are only tested.
+
+These are proved for every route, and for any that's added. They trust sign-in and the store.
+- A saved game or day can only be read or changed for its own player.
+- A day's record is never rewritten, or removed while its game is there.
+- A game is first saved with no days played. From then on it keeps its ward and all that's in its
+  books, and its habits and bags stay as they are unless it gains a day.
+- When it gains days, it becomes just what playing them makes of the game that was saved before, and
+  each is saved with its own record. So no route can put an older or a fresh game in its place.
+
+The store also checks the rules about changes as it runs, apart from that last one. Two others are
+checked on every change but not proved: only a saved game's days have records, and a player has at
+most 20 games.
 
 The rest is only tested. A separate inspection of random plans checks the order and time of every
-knock, and who was home. Other tests cover the numbers above, the prices, the ward's totals, the
-replies' JSON, simultaneous requests, crashes and disk faults, and a year of the worst plan on the
-built server.
+knock and trip. Other tests cover what each reply shows, the goal, the mornings' weather and waste,
+that a valid request is accepted, that a stranger can't tell what you've played, that a deleted
+account's games are erased, simultaneous requests, crashes and disk faults, and a year of the worst
+plan on the built server.
