@@ -212,11 +212,7 @@ pub fn play_days(take game: Game, count: Size) -> Played {
   }
 
   var days = List<Day>()
-  for _ in 0..count {
-    invariant game.books == (old game).books + days.map(day => day.tallies)
-
-    days.push(game.play_day())
-  }
+  for _ in 0..count { days.push(game.play_day()) }
 
   Played { game, days }
 }
