@@ -48,6 +48,15 @@ pub State is saved_state.Stored {
       tx.keeps_rule("a played day stands for as long as its game does", history_stands)
     proved require kept_history_stands
 
+    // A change holds every row that it removes in memory, and a game's days can take 20 MB.
+    one_at_most = games.all_changes(
+      before.games,
+      (key, _, now) => now is not none
+        or games.all_changes(before.games, (other, _, its) => its is not none or other == key),
+    )
+    kept_one_at_most = tx.keeps_rule("a change deletes at most one game", one_at_most)
+    proved require kept_one_at_most
+
     viewer = access.writer_for(tx)
     go_forward = games.all_changes(before.games, (_, was, now) => goes_forward(viewer, was, now))
     kept_forward = tx.keeps_rule("a saved game only goes forward", go_forward)

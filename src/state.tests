@@ -13,6 +13,10 @@ fn first_day() -> Day {
 fn refusal(player: Str, make_edit: fn(edit State)) -> Text? {
   var before = State {}
   save_play(edit before, "ann", sample, 1)
+  refusal_from(before, player, make_edit)
+}
+
+fn refusal_from(before: State, player: Str, make_edit: fn(edit State)) -> Text? {
   var after = copy before, tx = saved_state.fake_tx(player, Moment.epoch())
   make_edit(edit after)
   saved_state.run_rules(before, after, edit tx)
@@ -71,6 +75,18 @@ test "a played day stands for as long as its game does" {
   expect is_allowed("ann", state => save_play(edit state, "ann", played_on(sample, 1), 1))
   expect refusal("ann", state => state.days.put(("ann", "0", 1), other)) == rule
   expect refusal("ann", state => state.days.remove(("ann", "0", 1))) == rule
+}
+
+test "a change deletes at most one game, even if it adds others" {
+  var before = State {}
+  for number in 0..3 { add_game(edit before, "ann", number) }
+  (deleted, added) = (each(0..=3), each(0..=2))
+  refused = refusal_from(before, "ann", state => {
+    for number in 0..deleted { state.remove_game("ann", "{number}") }
+    for number in 0..added { add_game(edit state, "ann", 3 + number) }
+  })
+
+  expect if deleted <= 1 { refused is none } else { refused == "a change deletes at most one game" }
 }
 
 test "a saved game can be replanned and played on" {
