@@ -21,6 +21,7 @@
 ## Other rules that a player would notice
 - A game lasts at most 52 weeks, and can be played on after its goal is met. A player keeps at most
   20 games, and has to delete one to start another.
+- Deleting an account ends it at once. Its games are then deleted one at a time, in the background.
 - Wards differ in how hard they are, and nothing checks that a seed's goal can be met.
 - A household that isn't away adds one bag a day. The cart takes all of its bags, oldest first, for
   one fee.

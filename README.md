@@ -105,6 +105,7 @@ These are proved of plans and reports:
 These are proved for every route, and for any that's added. They trust sign-in and the store.
 - A saved game or day can only be read or changed for its own player.
 - A day's record is never rewritten, or removed while its game is there.
+- No one change deletes more than one game.
 - A game is first saved with no days played. From then on it keeps its ward and all that's in its
   books, and its habits and bags stay as they are unless it gains a day.
 - When it gains days, it becomes just what playing them makes of the game that was saved before, and
@@ -117,5 +118,5 @@ most 20 games.
 The rest is only tested. A separate inspection of random plans checks the order and time of every
 knock and trip. Other tests cover what each reply shows, the goal, the mornings' weather and waste,
 that a valid request is accepted, that a stranger can't tell what you've played, that a deleted
-account's games are erased, simultaneous requests, crashes and disk faults, and a year of the worst
-plan on the built server.
+account's games are erased, simultaneous requests, crashes and disk faults. On the built server, they
+play a year of the worst plan, and delete an account of 20 large, finished games within 256 MB.

@@ -4,8 +4,10 @@ import tasks
 import server/access_test { Customer }
 import server/request_search
 import server/scenarios {
-  Reply, TestClient, anonymous, as_user, count_files_containing, day, kill, start, wait,
+  Reply, TestClient, anonymous, as_user, becomes_true, count_files_containing, day, kill, start,
+  wait,
 }
+import server/scenarios_disk { disk_store_rows }
 import server/two_worlds
 import ./ward { Ward }
 
@@ -483,5 +485,28 @@ test "deleting an account erases its games from the disk, and nobody else's" wit
     wait(day * 3)
     expect ids.map(id => count_files_containing(id) > 0) == [false, false, true]
     expect bo.get("/games/{ids[2]}").status() == 200
+  })
+}
+
+// This runs many times, each with a different crash, power loss or disk fault inside `simulate`.
+test "whatever fails, a deleted account leaves no game, even one started as it went"
+    with scenarios {
+  with_server(() => {
+    (ann, bo) = (sign_up("ann"), sign_up("bo"))
+    (played, _, kept) = (new_game(ann), new_game(ann), new_game(bo))
+    simulate(() => {
+      _ = tasks.map_index(3, index => match index {
+        0 => ann.delete("/me")
+        1 => ann.post("/games", `{"size":"small"}`)
+        else => ann.post("{played}/days", "")
+      })
+
+      wait(1s)
+    })
+
+    if ann.get("/games").status() == 200 { expect ann.delete("/me").status() == 204 }
+    expect becomes_true(1h, () => disk_store_rows("games").size == 1)
+    expect disk_store_rows("days").is_empty()
+    expect ann.get("/games").status() == 401 and bo.get(kept).status() == 200
   })
 }

@@ -23,10 +23,12 @@ pub fn State.remove_game(edit self, player: Str, id: Str) {
   for key in @days.keys_in(:under((player, id))) { @days.remove(key) }
 }
 
-// Deletes a removed player's games. The library calls it as that player.
-pub fn State.remove_member(edit self, edit tx: Tx, _member_id: Str) {
+// Deletes one of a removed player's games, and returns false if there are none left.
+pub fn State.remove_next_game(edit self, player: Str) -> Bool {
   State { games: _, days: _ } = self  // A new table won't compile until it's listed here.
-  for (player, id) in @games.keys_in(:under(tx.user_id)) { @remove_game(player, id) }
+  [(_, id)] = @games.all().under(player).limit(1).keys() else return false
+  @remove_game(player, id)
+  true
 }
 
 pub State is saved_state.Stored {

@@ -137,13 +137,13 @@ test "a player has at most 20 games" {
 }
 
 test "a removed player's games are deleted, and nobody else's are" {
-  var state = State {}, tx = saved_state.fake_tx("ann", Moment.epoch())
+  var state = State {}
   for player in ["ann", "bo"] {
     add_game(edit state, player, 0)
     add_day(edit state, player, 1)
   }
 
   add_game(edit state, "ann", 1)
-  state.remove_member(edit tx, "ann")
+  expect List.filled_by(3, _ => state.remove_next_game("ann")) == [true, true, false]
   expect state.games.all().keys() == [("bo", "0")] and state.days.all().keys() == [("bo", "0", 1)]
 }
