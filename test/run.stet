@@ -37,12 +37,43 @@ fn play_worst_year(api: web.Client) -> Text {
   id
 }
 
+// The least time that it takes to refuse a plan of 8,000 lanes, which nearly fills a request.
+fn time_to_refuse(api: web.Client, id: Str, lane: Str) -> Duration {
+  plan = Plan { walks: [List.filled(8_000, copy lane), [], [], [], [], []], talks: [] }
+  call = web.Request { method: "PUT", body: :json(json.encode(plan)) }
+  var least = 1h
+  for _ in 0..20 {
+    began = Clock.monotonic()
+    :response(reply) = api.send("/games/{id}/plan", call) else panic("a plan got no reply")
+    if reply.status != 400 { panic("a plan of one lane got {reply.status}") }
+    least = min(least, Clock.monotonic() - began)
+  }
+
+  least
+}
+
+// Other writers wait while a plan's lanes are looked up, so that should cost little more than
+// reading the request. A plan whose first lane isn't in the ward is refused once it's been read.
+fn refuse_longest_plan(api: web.Client) {
+  id = api.post_json<Game>("/games", `{"seed":2,"size":"large"}`).id
+  reading = time_to_refuse(api, id, "Z9-Z8")
+  for lane in ["A1-B1", "G5-F5"] {
+    taken = time_to_refuse(api, id, lane)
+    if taken > reading * 10 {
+      panic("refusing {lane} took {taken}, and reading it {reading}")
+    }
+  }
+
+  _ = api.request("/games/{id}", web.Request { method: "DELETE" })
+}
+
 fn main() {
   url = settings.url("URL") else panic("URL isn't set")
   var api = web.Client { site: web.site(url) }, server = start()
   login = Login { name: "ann", password: "a long password" }
   token = api.post_json<Joined>("/join", json.encode(login)).token
   api.auth = web.bearer_from_secret(copy token, url)
+  refuse_longest_plan(api)
   id = play_worst_year(api)
   households = api.get_json<Households>("/games/{id}/households")
   if households.households.sum(each => each.bags_waiting) < 100_000 { panic("no bags piled up") }
