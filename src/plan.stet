@@ -19,8 +19,8 @@ pub fn Leg.name(self, streets: Streets) -> Text {
 }
 
 // "A1-B1" and "B1-A1" are the same lane, walked in opposite directions.
-pub fn Leg.named(streets: Streets, name: Str) -> Leg? {
-  every_leg(streets).first_where(leg => leg.name(streets) == name)
+pub fn legs_by_name(streets: Streets) -> Map<Text, Leg> {
+  Map.of(every_leg(streets), leg => (leg.name(streets), leg))
 }
 
 fn every_leg(streets: Streets) -> List<Leg> {

@@ -21,13 +21,14 @@ test "a plan has at most one talk with each household" {
 }
 
 test "a lane is named by its corners, in the order that they're passed" {
+  legs = legs_by_name(sample.streets)
   for lane in 0..sample.streets.lanes.size {
     (from, to) = sample.streets.lane_name(lane).cut('-')
-    expect Leg.named(sample.streets, sample.streets.lane_name(lane)) == Leg { lane }
-    expect Leg.named(sample.streets, "{to else ""}-{from}") == Leg { lane, is_backward: true }
+    expect legs.get(sample.streets.lane_name(lane)) == Leg { lane }
+    expect legs.get("{to else ""}-{from}") == Leg { lane, is_backward: true }
   }
 
-  expect Leg.named(sample.streets, each("", "A1", "A1-A1", "A1-B2", "Z9-Z8")) is none
+  expect legs.get(each("", "A1", "A1-A1", "A1-B2", "Z9-Z8")) is none
 }
 
 test "the inherited plan shares the lanes evenly" (seed: Seed, size: WardSize) {

@@ -10,7 +10,7 @@ import ./access
 import ./clock { shift_end, shift_start, time_text }
 import ./game { Game }
 import ./map
-import ./plan { Leg, PlanError }
+import ./plan { Leg, legs_by_name, PlanError }
 import ./state { database }
 import ./ward { early_leaving_time, late_opening_time, LaneKind, Routine, Ward }
 
@@ -104,8 +104,9 @@ fn set_plan(caller: SignedIn<Text>, request: Request, id: Str, wanted: PlanView)
 }
 
 fn read_walks(ward: Ward, named: [List<Text>]) -> List<List<Leg>> {
+  legs = legs_by_name(ward.streets)
   List.filled_by(named.size, cart => List.filled_by(named[cart].size, at => {
-    Leg.named(ward.streets, named[cart][at]) else fail error.bad_request(
+    legs.get(named[cart][at]) else fail error.bad_request(
       "Lane {at + 1} of walk {cart + 1} isn't in this ward.",
       code: "no_such_lane",
     )
