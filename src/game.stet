@@ -192,31 +192,6 @@ pub fn Game.play_day(edit self) -> Day {
   Day { number: @days_played(), conditions: morning.conditions, rounds, experiences, tallies }
 }
 
-// A game as some more days left it, and those days' records.
-pub data Played { game: Game, days: List<Day> }
-
-pub fn play_days(take game: Game, count: Size) -> Played {
-  claim fails == (count > 0 and (old game).books.size + count > 364)
-  claim if succeeds {
-    result.game.follows(old game) and result.game.plan == (old game).plan
-  }
-
-  claim if succeeds {
-    result.game.books == (old game).books + result.days.map(day => day.tallies)
-  }
-
-  claim if succeeds {
-    result.days.size == count
-      and result.game.books.size == (old game).books.size + count
-      and every index, day in result.days { day.number == (old game).books.size + index + 1 }
-  }
-
-  var days = List<Day>()
-  for _ in 0..count { days.push(game.play_day()) }
-
-  Played { game, days }
-}
-
 // What the day was like for the households on a walk's lanes.
 fn experiences_along(walk: [Leg], ward: Ward, experiences: [Experience]) -> List<Experience> {
   claim result == along(walk, ward, experiences)

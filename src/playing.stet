@@ -6,7 +6,8 @@ import server/private_rows { Private }
 import server/saved_state { Tx }
 import server/verbs { Verbs }
 import ./access
-import ./game { Game, play_days, Played, YearIsOver }
+import ./game { Game, YearIsOver }
+import ./played { play_days, Played }
 import ./state { database, State }
 import ./views { DayLog, HouseholdView, WeekReport }
 import ./weeks { days_per_week }

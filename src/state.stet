@@ -3,7 +3,8 @@ import server/private_rows { Private }
 import server/saved_state { Tx }
 import server/store
 import ./access { Viewer }
-import ./game { Day, Game, play_days }
+import ./game { Day, Game }
+import ./played { play_days }
 
 const max_games = 20
 
