@@ -79,6 +79,8 @@ Send an `idempotency-key` header when you play, and a retry won't play a second 
 
 These are proved of a day, for every plan and every morning:
 - A cart never carries more than 40 kg.
+- A cart is at a household's own door when it knocks, and each walk takes its distance's full time.
+  That it calls at every door on its plan, in order, is only tested.
 - Whatever is unloaded goes by a trip, which starts where the cart is and takes at least the time to
   walk its distance and unload. The cart makes no knock and no other trip until it's over. Finding
   the shortest distance is only tested, against a plain search.

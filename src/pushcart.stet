@@ -54,6 +54,9 @@ pub fn Pushcart.is_shift_over(self) -> Bool { @time >= shift_end }
 fn walking_time(metres: Int, pace: Pace) -> Seconds { (metres * pace).ceil_div(100) }
 
 pub fn Pushcart.walk_to(edit self, destination: Place) {
+  claim @place == destination
+  claim (@time - old @time) * 100 >= @streets.distance(old @place, destination) * @pace
+
   metres = @streets.distance(@place, destination)
   @metres_walked += metres
   @time += walking_time(metres, @pace)

@@ -163,6 +163,11 @@ fn make_round(
     doorstep == (old doorsteps)[household] or opened_its_door(household, result.visits)
   }
 
+  // The cart is at a household's own door when it knocks, so that's where a trip to unload starts.
+  claim before knock(at_door, household, _, _, _) {
+    at_door.place == :along(ward.households[household].lane, ward.households[household].metres)
+  }
+
   var cart = Pushcart(ward.streets, morning.conditions.weather.pace), visits = List<Visit>()
   for stop in stops {
     // Partway through the walk, each bag is at its doorstep, on the cart or already unloaded.
