@@ -93,8 +93,7 @@ These are proved of a day, for every plan and every morning:
 - A day adds one entry to the books for each cart, and leaves the earlier ones alone. Its weights,
   sales and times come from that cart's own round, at the prices above, and its fees and counts from
   the households on its own lanes.
-- Across the ward, each collection brings just one fee. This takes it that every household is on one
-  of the ward's lanes, which is only tested.
+- Across the ward, each collection brings just one fee.
 
 These are proved of plans and reports:
 - A plan is accepted just when it has a walk for each cart, gives every lane to exactly one, and names

@@ -26,6 +26,7 @@ pub type Game {
   pub readonly books: List<List<Tally>> = [],  // for each day played, a tally for each cart
 }
   claim @plan.lane_count == @ward.streets.lanes.size
+  claim every household in @ward.households { household.lane < @plan.lane_count }
   claim @doorsteps.size == @ward.households.size and @habits.size == @ward.households.size
   // A bag that's waiting is at the household that filled it.
   claim every household, doorstep in @doorsteps {
@@ -170,7 +171,7 @@ pub fn Game.play_day(edit self) -> Day {
   }
 
   // However the lanes are divided, no household pays twice, and none is collected from for free.
-  claim if succeeds and every household in @ward.households { household.lane < @plan.lane_count } {
+  claim if succeeds {
     result.tallies.sum(tally => tally.fees.units)
       == 300 * result.experiences.count(experience => experience is :collected(_, _))
   }

@@ -48,6 +48,8 @@ pub data Ward {
 }
 
 pub fn Ward.invent(seed: Seed, size: WardSize) -> Ward {
+  claim every household in result.households { household.lane < result.streets.lanes.size }
+
   var rng = random.new(seed)
   streets = Streets.invent(size.columns, size.rows, edit rng)
   lane_kinds =
@@ -67,6 +69,8 @@ const families: List<Text> = [
 ]
 
 fn invent_households(index: Size, lane: Lane, kind: LaneKind, edit rng: Rng) -> List<Household> {
+  claim every household in result { household.lane == index }
+
   doors = lane.metres / kind.metres_per_door
   List.filled_by(doors, door => Household {
     family: pick(families, edit rng),

@@ -22,16 +22,14 @@ proof fn one_walk_has_it(walks: [List<Leg>], lane: Int) {
 // Adding the fees cart by cart gives the same as adding them household by household.
 proof fn fees_add_up(plan: Plan, ward: Ward, experiences: [Experience], tallies: [Tally]) {
   require experiences.size == ward.households.size and tallies.size == plan.walks.size
+  require every household in ward.households { household.lane < plan.lane_count }
   require every cart, tally in tallies {
     counts_up(tally, along(plan.walks[cart], ward, experiences))
   }
 
-  claim if every household in ward.households { household.lane < plan.lane_count } {
-    tallies.sum(tally => tally.fees.units)
-      == 300 * experiences.count(experience => experience is :collected(_, _))
-  }
+  claim tallies.sum(tally => tally.fees.units)
+    == 300 * experiences.count(experience => experience is :collected(_, _))
 
-  if not every household in ward.households { household.lane < plan.lane_count } { return }
   indexes = range_list(0, experiences.size)
   prove every walk in plan.walks {
     along(walk, ward, experiences).count(experience => experience is :collected(_, _))
