@@ -9,7 +9,10 @@ import server/scenarios {
 }
 import server/scenarios_disk { disk_store_rows }
 import server/two_worlds
-import ./ward { Ward }
+import ./game { Game }
+import ./played { play_days }
+import ./views
+import ./ward { Seed, Ward }
 
 fn with_server(scenario: fn()) { scenarios.run(main, scenario) }
 
@@ -431,6 +434,30 @@ test "someone else's game is not found, on every route" with scenarios {
     for step in ["days", "weeks"] { expect bo.post("{game}/{step}", "").status() == 404 }
     expect bo.put("{game}/plan", ann.get("{game}/plan").body).status() == 404
     expect bo.delete(game).status() == 404 and ann.get(game).int_at("days_played") == 1
+  })
+}
+
+// The access test can't tell whose these pages are, since they show no id and no player's words.
+test "each game shows its own days, among its player's others and a stranger's" with scenarios {
+  with_server(() => {
+    (ann, bo) = (sign_up("ann"), sign_up("bo"))
+    players = [ann, bo, ann]
+    paths = List.filled_by(3, seed => {
+      new_game(players[seed], json.object().put("seed", seed).put("size", "small").finish())
+    })
+
+    for seed, player in players { _ = player.post("{paths[seed]}/days", "") }
+    for seed, player in players {
+      (path, alone) = (paths[seed], play_days(Game(Seed(seed), :small), 1))
+      (streets, next_day) = (alone.game.ward.streets, play_days(alone.game, 1).days[0])
+      expect player.get("{path}/log").body == json.encode(views.day_log(streets, alone.days[0]))
+      expect player.get("{path}/preview").body == json.encode(views.day_log(streets, next_day))
+      expect player.get("{path}/weeks").json_at("weeks")
+        == json.encode(views.week_reports(alone.game.weeks()))
+      expect player.get("{path}/households").json_at("households") == json.encode(
+        List.filled_by(alone.game.habits.size, i => views.household_view(alone.game, i, alone.days))
+      )
+    }
   })
 }
 
