@@ -82,8 +82,9 @@ These are proved of a day, for every plan and every morning:
 - A cart is at a household's own door when it knocks, and each walk takes its distance's full time.
   That it calls at every door on its plan, in order, is only tested.
 - Whatever is unloaded goes by a trip, which starts where the cart is and takes at least the time to
-  walk its distance and unload. The cart makes no knock and no other trip until it's over. Finding
-  the shortest distance is only tested, against a plain search.
+  walk its distance and unload. One that starts during a visit comes back to that door. The cart
+  makes no knock and no other trip until it's over. Finding the shortest distance is only tested,
+  against a plain search.
 - A knock is answered just when the household is home. One that didn't answer keeps all of its bags.
 - After a day, every bag is either at the transfer point or waiting at its own household, and none is
   counted twice. A household that's counted as served has no bags left.

@@ -219,6 +219,12 @@ fn knock(
   claim result.at == (old cart).time and result.at < cart.time and result.load <= 40_000
   claim every trip in cart.trips { (old cart).trips.has(trip) or trip.began > result.at }
 
+  // Any trip goes from this door and back to it.
+  claim cart.place == (old cart).place
+  claim every trip in cart.trips {
+    (old cart).trips.has(trip) or (trip.from == cart.place and trip.to == cart.place)
+  }
+
   (at, bags_before) = (cart.time, doorstep.size)
   cart.stand(knocking_time)
   if is_home { cart.collect(edit doorstep) }
