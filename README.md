@@ -14,12 +14,15 @@ visits that were due end in a collection. Get there in as few weeks as you can. 
 
 It listens on 127.0.0.1:8080 and keeps its data in data/. HOST, PORT and DATA change those.
 
+A year in a large ward takes about 14 MB of disk and 2 MB of memory, or 9 MB of memory if most of its
+bags are never collected. Each player may keep 20 games, and anyone who can reach it may sign up.
+
 ## Playing
 
 Sign up, and start a game. Put the token and the id from the replies in TOKEN and ID.
 
     curl 127.0.0.1:8080/join --json '{"name": "asha", "password": "a long password"}'
-    api() { path=$1; shift; curl -s -H "Authorization: Bearer $TOKEN" "127.0.0.1:8080$path" "$@"; }
+    api() { route=$1; shift; curl -s -H "Authorization: Bearer $TOKEN" "127.0.0.1:8080$route" "$@"; }
     api /games --json '{"seed": 2, "size": "small"}'
 
 The last coordinator left a plan that ignores when people are home. Look at it, play a week, and see
@@ -52,7 +55,7 @@ the shortest way between lanes. `talks` lists households by number. A plan stand
 | `GET /games/:id/weeks` | Weekly fees, recycling income, hours spent separating and more, for the ward and for each cart |
 | `GET /games/:id/households` | Each household's trust, sorting, waiting bags and last seven days |
 
-Send an `idempotency-key` header when you play, and a retry won't play a second time.
+Send an `idempotency-key` header when you play, and a retry within a day won't play a second time.
 
 ## How the ward works
 
