@@ -4,10 +4,8 @@ import tasks
 import server/access_test { Customer }
 import server/request_search
 import server/scenarios {
-  Reply, TestClient, anonymous, as_user, becomes_true, count_files_containing, day, kill, start,
-  wait,
+  Reply, TestClient, anonymous, as_user, count_files_containing, day, kill, start, wait,
 }
-import server/scenarios_disk { disk_store_rows }
 import server/two_worlds
 import ./game { Game }
 import ./played { play_days }
@@ -519,8 +517,11 @@ test "deleting an account erases its games from the disk, and nobody else's" wit
 test "whatever fails, a deleted account leaves no game, even one started as it went"
     with scenarios {
   with_server(() => {
-    (ann, bo) = (sign_up("ann"), sign_up("bo"))
+    joined = anonymous().post("/join", "name=ann&password=ann+password", :form)
+    (ann, bo) = (as_user("ann").with_login(joined), sign_up("bo"))
     (played, _, kept) = (new_game(ann), new_game(ann), new_game(bo))
+    owner = joined.text_at("id")  // Each of her games and days is filed under this.
+    expect count_files_containing(owner) > 0
     simulate(() => {
       _ = tasks.map_index(3, index => match index {
         0 => ann.delete("/me")
@@ -532,8 +533,8 @@ test "whatever fails, a deleted account leaves no game, even one started as it w
     })
 
     if ann.get("/games").status() == 200 { expect ann.delete("/me").status() == 204 }
-    expect becomes_true(1h, () => disk_store_rows("games").size == 1)
-    expect disk_store_rows("days").is_empty()
+    wait(day * 3, jumps: 20)
+    expect count_files_containing(owner) == 0
     expect ann.get("/games").status() == 401 and bo.get(kept).status() == 200
   })
 }
