@@ -1,18 +1,7 @@
 # Notes
 
 ## Open questions
-- **Do several players share one ward?** The spec says "players divide" the lanes. Here each game
-  belongs to one player, who divides the lanes among the carts. A class can start from one seed, and
-  then everyone gets the same ward and the same mornings.
-- **Is a knock that nobody answers a missed visit?** Here it is, though a milder one, if the cart
-  came at an hour when that household is never in. A household that's away for the whole day
-  experiences nothing, whether or not the cart came.
-- **Does a household wait while the cart goes to unload?** Here it does. One that answers at 08:29
-  and leaves at 08:30 still hands over its bags, pays and has its talk when the cart is back at
-  08:50. The alternative is to check again who's home, and count that visit as missed.
-- **Will strangers be able to reach the server?** Here anyone may sign up, and only a player's games
-  are limited. One account can fill 180 MB of memory in half a minute, or keep the disk writing 60 MB
-  a second by replanning. A public server needs a limit on members, and on how often each may write.
+None.
 
 ## Rules that must always hold
 1. A cart never carries more than it holds.
@@ -24,8 +13,14 @@
 7. Nobody else can see or change my game, and a day that I've played is never lost or rewritten.
 8. A saved game only goes forward: its habits, bags and books change only by playing days.
 9. A deleted account's games are all deleted, and no one change deletes more than one game.
+10. The lanes add up to the ward. For any day or week that has lane figures, their counts, weights and
+    fees sum to exactly its totals.
+11. No week that has lane figures meets the goal while a lane is neglected in it.
+12. A played day's lane figures never change, whatever is planned or played later.
 
 ## Other rules that a player would notice
+- A game has one player. A class can start from one seed, and then everyone gets the same ward and the
+  same mornings.
 - A game lasts at most 52 weeks, and can be played on after its goal is met. A player keeps at most
   20 games, and has to delete one to start another.
 - Deleting an account ends it at once, and its games are deleted afterward, in the background.
@@ -35,6 +30,8 @@
 - A collector who set off for a door before 11:00 still knocks and talks there, and finishes a trip
   that began before then. If the cart fills up later, the bags that don't fit stay, and the visit
   counts as missed, with no fee.
+- A household waits while the cart unloads. One that answers at 08:29 and leaves at 08:30 still hands
+  over its bags, pays and has its talk when the cart is back at 08:50.
 - A first collection is always on time. After each later one, the time that a household expects moves
   halfway to that of the knock.
 - A talk happens on every day that it's in the plan, but only after a collection. A household that's
@@ -46,3 +43,12 @@
 - A preview is exact, and so gives away who will be home.
 - A household that's away isn't counted as due a visit. Percentages round down, a cart's daily sales
   of clean and of soiled waste each round down to the paisa, and hours round to the nearest hundredth.
+- A lane is neglected in a week if under 70% of its due visits ended in a collection, or if a household
+  that was due a visit had no collection at all. One that was due no visit isn't neglected. During a
+  week, that's judged on the days so far.
+- A visit that was cut short is no collection, so its household can still be left out. The bags that
+  it took count in the lane's weights on that day.
+- A lane's knocks include those at households that were away, and its waiting bags include theirs.
+- Days that were played before lanes were reported have no lane figures. Nor has a week that holds
+  such a day, and it's judged without its lanes.
+- Asking for the lanes with an empty `week`, or one that doesn't fit in 64 bits, gets 400.
