@@ -5,6 +5,7 @@ import random
 import server/store
 import ./bags { Bag }
 import ./habits { Experience, Habit }
+import ./lanes { lane_days, LaneDay }
 import ./morning { Conditions, Morning }
 import ./plan { is_workable, Leg, Plan }
 import ./rounds {
@@ -42,13 +43,14 @@ pub Game is store.Row
 pub Game is Equal
 
 // The record of one day. It has a round and a tally for each cart, and an experience for each
-// household.
+// household. `lanes` is none for a day that was played before lanes had figures.
 pub data Day {
   number: Size,
   conditions: Conditions,
   rounds: List<Round>,
   experiences: List<Experience>,
   tallies: List<Tally>,
+  lanes: List<LaneDay>? = none,
 }
 
 pub data YearIsOver {}
@@ -190,7 +192,15 @@ pub fn Game.play_day(edit self) -> Day {
   )
   proof fees_add_up(@plan, @ward, experiences, tallies)
   @books.push(tallies)
-  Day { number: @days_played(), conditions: morning.conditions, rounds, experiences, tallies }
+  lanes = lane_days(@ward, @plan, morning.conditions.absent_cart, rounds, experiences, @doorsteps)
+  Day {
+    number: @days_played(),
+    conditions: morning.conditions,
+    rounds,
+    experiences,
+    tallies,
+    lanes,
+  }
 }
 
 // What the day was like for the households on a walk's lanes.

@@ -1,5 +1,6 @@
 import random { Rng }
 import ./clock { shift_end, shift_start }
+import ./lanes { LaneTally }
 import ./pushcart { Trip }
 import ./streets { Place }
 import ./ward { LaneKind }
@@ -118,6 +119,43 @@ fn inspect_tally(tally: Tally, round: Round) {
   expect tally.sorted_grams + tally.mixed_grams == round.trips.sum(trip => trip.grams)
 }
 
+// Works out a lane's day door by door, from the carts' logs and not from the experiences.
+fn inspect_lane(before: Game, after: Game, day: Day, lane: Size) {
+  shown = (day.lanes else panic("a new day has lanes"))[lane]
+  expect before.plan.walks[shown.cart].any(leg => leg.lane == lane)
+  (round, morning) = (day.rounds[shown.cart], before.next_morning())
+  var expected = LaneTally {}, knocks = List<Int>()
+  for index, household in before.ward.households {
+    if household.lane != lane { continue }
+    expected.bags_waiting += after.doorsteps[index].size
+    for bag in round.delivered.filter(bag => bag.household == index) {
+      edit grams = if bag.is_sorted { expected.sorted_grams } else { expected.mixed_grams }
+      grams += bag.wet + bag.dry
+    }
+
+    visit = round.visits.first_where(visit => visit.household == index)
+    if visit is some(knock) { knocks.push(knock.at) }
+    if morning.waste[index] is none { continue }
+    match visit?.outcome {
+      some(:collected) | some(:talked) => {
+        expected.collected += 1
+        expected.fees += 3
+        if before.plan.talks.has(index) { expected.talks += 1 }
+      }
+      some(:nobody_home) => expected.out += 1
+      some(:cart_full) => expected.missed_because.cart_full += 1
+      none if day.conditions.absent_cart == shown.cart => expected.missed_because.absent += 1
+      none => {
+        expect round.ended >= shift_end
+        expected.missed_because.not_reached += 1
+      }
+    }
+  }
+
+  expect shown.tally == expected
+  expect shown.first_knock == knocks.min() and shown.last_knock == knocks.max()
+}
+
 test "every day passes inspection, whatever the plan" (seed: Seed) {
   var game = Game(seed, :small), rng = random.new(seed)
   for _ in 0..12 {
@@ -131,6 +169,7 @@ test "every day passes inspection, whatever the plan" (seed: Seed) {
     }
 
     for household in 0..game.habits.size { inspect_household(before, game, day, household) }
+    for lane in 0..game.ward.streets.lanes.size { inspect_lane(before, game, day, lane) }
 
     // The books count each household that was here once, and charge those whose doorsteps are
     // clear.

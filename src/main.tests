@@ -365,6 +365,74 @@ test "a preview shows the next day's log, and changes nothing" with scenarios {
   })
 }
 
+const ward_2 = `{"seed":2,"size":"small"}`
+
+// The JSON of some of a lane's fields, with spaces between.
+fn on_lane(reply: Reply, name: Str, fields: Str) -> Text {
+  for index in 0..reply.int_at("lanes.size") {
+    if reply.text_at("lanes.{index}.name") == name {
+      return fields.words().map(field => reply.json_at("lanes.{index}.{field}")).join(" ")
+    }
+  }
+
+  panic("there's no such lane")
+}
+
+fn grams_on_lane(reply: Reply, name: Str) -> Int {
+  weights = on_lane(reply, name, "sorted_kg mixed_kg").replace(".", "")
+  weights.words().list().sum(grams => grams.to_int() else panic("that's not a weight"))
+}
+
+fn lane_names(reply: Reply) -> List<Text> {
+  List.filled_by(reply.int_at("lanes.size"), index => reply.text_at("lanes.{index}.name"))
+}
+
+test "the preview and the log show every lane, even one whose collector is absent" with scenarios {
+  with_server(() => {
+    ann = sign_up("ann")
+    game = new_game(ann, ward_2)
+    preview = ann.get("{game}/preview")
+    _ = ann.post("{game}/days", "")
+    first = ann.get("{game}/log")
+    expect first.json_at("lanes") == preview.json_at("lanes")
+    names = lane_names(first)
+    expect names == lane_names(ann.get("{game}/ward"))
+    expect names.size == 15 and names.first() == "A1-B1" and names.last() == "C3-D3"
+    expect on_lane(first, "B1-B2", "cart first_knock last_knock") == `1 "07:15" "07:19"`
+    expect on_lane(first, "B1-B2", "collected out missed served_percent") == "1 4 0 20"
+    expect on_lane(first, "B1-B2", "fees bags_waiting") == "3.00 4"
+    expect grams_on_lane(first, "B1-B2") == 1_757
+
+    expect ann.post("{game}/days", "").int_at("morning.absent_cart") == 1
+    second = ann.get("{game}/log")
+    expect on_lane(second, "B1-B2", "cart first_knock last_knock") == "1 null null"
+    expect on_lane(second, "B1-B2", "missed missed_because")
+      == `5 {"absent":5,"not_reached":0,"cart_full":0}`
+    expect on_lane(second, "B1-B2", "served_percent sorted_percent bags_waiting") == "0 null 9"
+  })
+}
+
+test "a lane shows where an overworked cart's shift ran out" with scenarios {
+  with_server(() => {
+    ann = sign_up("ann")
+    game = new_game(ann, ward_2)
+    walks = plan_of(ann, game).walks
+    plan = SentPlan { walks: [walks[0] + walks[1], []], talks: List.filled_by(10, i => i + 1) }
+    _ = ann.put("{game}/plan", json.encode(plan))
+    for _ in 0..4 { _ = ann.post("{game}/days", "") }
+    log = ann.get("{game}/log?day=4")
+    expect on_lane(log, "A1-B1", "talks") == "9"
+    expect on_lane(log, "B2-B3", "first_knock last_knock") == `"10:58" "10:59"`
+    expect on_lane(log, "B2-B3", "collected fees bags_waiting") == "1 3.00 25"
+    expect on_lane(log, "B2-B3", "missed missed_because")
+      == `9 {"absent":0,"not_reached":8,"cart_full":1}`
+    expect grams_on_lane(log, "B2-B3") == 7_480  // Two of these bags are from the visit cut short.
+    expect on_lane(log, "B3-C3", "first_knock last_knock bags_waiting") == "null null 27"
+    expect on_lane(log, "B3-C3", "missed missed_because")
+      == `6 {"absent":0,"not_reached":6,"cart_full":0}`
+  })
+}
+
 test "a household shows its habit, and the days that shaped it" with scenarios {
   with_server(() => {
     ann = sign_up("ann")

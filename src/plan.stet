@@ -70,6 +70,10 @@ pub fn Plan.new(ward: Ward, take walks: List<List<Leg>>, talks: [Size]) -> Plan 
   Plan { lane_count, walks, talks: Set.of(talks).keys().sorted() }
 }
 
+pub fn Plan.cart_of(self, lane: Size) -> Size {
+  @walks.find_where(walk => walk.any(leg => leg.lane == lane)) else panic("every lane has a cart")
+}
+
 pub spec fn is_workable(ward: Ward, walks: [List<Leg>], talks: [Size]) -> Bool {
   walks.size == ward.size.carts
     and every walk in walks {

@@ -6,7 +6,7 @@ import ./rounds { Round }
 
 pub type Rupees = Decimal(2)
 
-const fee: Rupees = 3  // for each day that a household hands over its bags
+pub const fee: Rupees = 3  // for each day that a household hands over its bags
 
 // Dry waste that has lain in a mixed bag is soiled, and sells for less.
 const clean_paise_per_kg = 1_200
@@ -134,6 +134,6 @@ pub fn total(tallies: [Tally]) -> Tally {
 pub fn Tally.sorted_percent(self) -> Int? { percent(@sorted_grams, @sorted_grams + @mixed_grams) }
 pub fn Tally.served_percent(self) -> Int? { percent(@collected, @collected + @out + @missed) }
 
-fn percent(part: Int, whole: Int) -> Int? {
+pub fn percent(part: Int, whole: Int) -> Int? {
   if whole == 0 { none } else { 100 * part / whole }
 }

@@ -1,8 +1,10 @@
 // How days, weeks and households are shown to a player, who numbers carts and households from 1.
+import format { Flat }
 import json { Json }
 import ./clock { hour, Seconds, time_text }
 import ./game { Day, Game }
 import ./habits { Experience }
+import ./lanes { LaneDay, LaneTally, Missed }
 import ./morning { Conditions, Weather }
 import ./rounds { Outcome, Round }
 import ./streets { Place, Streets }
@@ -64,6 +66,38 @@ pub fn figures(tally: Tally) -> Figures {
   }
 }
 
+pub data LaneFigures {
+  collected: Int,
+  out: Int,
+  missed: Int,
+  missed_because: Missed,
+  served_percent: Int?,
+  talks: Int,
+  fees: Rupees,
+  sorted_kg: Kilograms,
+  mixed_kg: Kilograms,
+  sorted_percent: Int?,
+  bags_waiting: Int,
+}
+
+pub LaneFigures is Json { writes_null = true }
+
+fn lane_figures(tally: LaneTally) -> LaneFigures {
+  LaneFigures {
+    collected: tally.collected,
+    out: tally.out,
+    missed: tally.missed(),
+    missed_because: tally.missed_because,
+    served_percent: tally.served_percent(),
+    talks: tally.talks,
+    fees: tally.fees,
+    sorted_kg: Kilograms.units(tally.sorted_grams),
+    mixed_kg: Kilograms.units(tally.mixed_grams),
+    sorted_percent: tally.sorted_percent(),
+    bags_waiting: tally.bags_waiting,
+  }
+}
+
 pub data MorningView { day: Int, weather: Weather, is_festival: Bool, absent_cart: Int? }
 pub MorningView is Json { writes_null = true }
 
@@ -107,7 +141,24 @@ pub fn week_reports(weeks: [Week]) -> List<WeekReport> {
   })
 }
 
-pub data DayLog is Json { morning: MorningView, total: Figures, carts: List<RoundView> }
+pub data DayLog {
+  morning: MorningView,
+  total: Figures,
+  carts: List<RoundView>,
+  lanes: List<LaneDayView>?,
+}
+
+pub DayLog is Json { writes_null = true }
+
+pub data LaneDayView {
+  name: Text,
+  cart: Int,
+  first_knock: Text?,
+  last_knock: Text?,
+  figures: Flat<LaneFigures>,
+}
+
+pub LaneDayView is Json { writes_null = true }
 
 pub data RoundView {
   cart: Int,
@@ -126,7 +177,21 @@ pub fn day_log(streets: Streets, day: Day) -> DayLog {
     day.rounds.size,
     cart => round_view(streets, cart, day.rounds[cart], day.tallies[cart]),
   )
-  DayLog { morning, total, carts }
+  lanes = day.lanes.map(lanes => {
+    List.filled_by(lanes.size, lane => lane_day_view(streets.lane_name(lane), lanes[lane]))
+  })
+
+  DayLog { morning, total, carts, lanes }
+}
+
+fn lane_day_view(name: Str, lane: LaneDay) -> LaneDayView {
+  LaneDayView {
+    name,
+    cart: lane.cart + 1,
+    first_knock: lane.first_knock.map(time_text),
+    last_knock: lane.last_knock.map(time_text),
+    figures: Flat(lane_figures(lane.tally)),
+  }
 }
 
 fn round_view(streets: Streets, cart: Size, round: Round, tally: Tally) -> RoundView {

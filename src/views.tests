@@ -23,6 +23,17 @@ const busy = Tally {
 
 const quiet = Tally { collected: 1, sorted_grams: 800, fees: 3, round_time: 12 * minute }
 
+const busy_lane = LaneTally {
+  collected: 30,
+  out: 4,
+  missed_because: Missed { absent: 3, not_reached: 2, cart_full: 1 },
+  talks: 5,
+  sorted_grams: 12_345,
+  mixed_grams: 37_035,
+  fees: 90,
+  bags_waiting: 17,
+}
+
 test "each figure is shown under its own name, in its own unit" {
   expect json.encode(figures(busy))
     == `{"fees":90.00,"recycling_income":123.45,"hours_separating":0.50,"hours_on_rounds":3.25,`
@@ -92,7 +103,28 @@ fn sample_day() -> Day {
     ],
     experiences: [],
     tallies: [busy, quiet],
+    lanes: [
+      LaneDay { cart: 1, first_knock: at(7, 3) + 59, last_knock: at(10, 41), tally: busy_lane },
+      LaneDay { cart: 2, first_knock: none, last_knock: none, tally: LaneTally {} },
+    ],
   }
+}
+
+test "a log shows each lane's figures under their own names, and null for what it hasn't got" {
+  expect json.encode(day_log(two_lanes, sample_day()).lanes)
+    == `[{"name":"A1-B1","cart":2,"first_knock":"07:03","last_knock":"10:41",`
+      + `"collected":30,"out":4,"missed":6,`
+      + `"missed_because":{"absent":3,"not_reached":2,"cart_full":1},"served_percent":75,`
+      + `"talks":5,"fees":90.00,"sorted_kg":12.345,"mixed_kg":37.035,"sorted_percent":25,`
+      + `"bags_waiting":17},`
+      + `{"name":"B1-C1","cart":3,"first_knock":null,"last_knock":null,`
+      + `"collected":0,"out":0,"missed":0,`
+      + `"missed_because":{"absent":0,"not_reached":0,"cart_full":0},"served_percent":null,`
+      + `"talks":0,"fees":0.00,"sorted_kg":0.000,"mixed_kg":0.000,"sorted_percent":null,`
+      + `"bags_waiting":0}]`
+
+  old_day = Day { ..sample_day(), lanes: none }
+  expect json.encode(day_log(two_lanes, old_day)).ends_with(`"lanes":null}`)
 }
 
 test "a log shows each cart's own trips and knocks" {
