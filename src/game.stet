@@ -14,7 +14,7 @@ import ./rounds {
 }
 import ./tally { accounts_for, counts_up, Tally }
 import ./ward { Seed, Ward, WardSize }
-import ./weeks { add_up, Week, weeks_in }
+import ./weeks { add_up, days_per_week, enter_lanes, LaneBooks, Week, weeks_in }
 
 // A game can go on for 52 weeks. Its days are numbered from 1.
 pub const last_day = 364
@@ -25,6 +25,7 @@ pub type Game {
   pub readonly doorsteps: List<List<Bag>>,  // each household's uncollected bags, oldest first
   pub readonly habits: List<Habit>,
   pub readonly books: List<List<Tally>> = [],  // for each day played, a tally for each cart
+  pub readonly lane_books: LaneBooks = Map(),
 }
   claim @plan.lane_count == @ward.streets.lanes.size
   claim every household in @ward.households { household.lane < @plan.lane_count }
@@ -35,7 +36,10 @@ pub type Game {
   }
   // Only playing a day moves a bag, changes a habit or writes in the books.
   claim every method except [play_day] {
-    @doorsteps == old @doorsteps and @habits == old @habits and @books == old @books
+    @doorsteps == old @doorsteps
+      and @habits == old @habits
+      and @books == old @books
+      and @lane_books == old @lane_books
   }
   claim every method { @ward == old @ward }
 
@@ -90,7 +94,7 @@ pub fn Game.is_over(self) -> Bool { @days_played() >= last_day }
 pub fn Game.weeks(self) -> List<Week> {
   claim add_up(result, @books, @ward.size.carts)
 
-  weeks_in(@books, @ward.size.carts)
+  weeks_in(@books, @lane_books, @ward.size.carts)
 }
 
 pub fn Game.next_morning(self) -> Morning {
@@ -99,13 +103,18 @@ pub fn Game.next_morning(self) -> Morning {
   Morning.of(@ward, @days_played() + 1)
 }
 
-// Whether this game has the earlier one's ward and all of its books, and the same habits and bags
-// too unless a day has been added.
+// Whether this game has the earlier one's ward, all of its books and its finished weeks' lanes.
+// Unless a day has been added, it has to have the same habits, bags and latest lanes too.
 pub fn Game.follows(self, earlier: Game) -> Bool {
   @ward == earlier.ward
     and @books.first_items(earlier.books.size) == earlier.books
+    and every week in 0..earlier.books.size / days_per_week {
+      @lane_books.get(week) == earlier.lane_books.get(week)
+    }
     and (@books.size > earlier.books.size
-      or (@habits == earlier.habits and @doorsteps == earlier.doorsteps))
+      or (@habits == earlier.habits
+        and @doorsteps == earlier.doorsteps
+        and @lane_books == earlier.lane_books))
 }
 
 pub fn Game.play_day(edit self) -> Day {
@@ -191,8 +200,9 @@ pub fn Game.play_day(edit self) -> Day {
     cart => Tally.of(rounds[cart], experiences_along(@plan.walks[cart], @ward, experiences)),
   )
   proof fees_add_up(@plan, @ward, experiences, tallies)
-  @books.push(tallies)
   lanes = lane_days(@ward, @plan, morning.conditions.absent_cart, rounds, experiences, @doorsteps)
+  enter_lanes(edit @lane_books, @ward, @days_played(), lanes, experiences)
+  @books.push(tallies)
   Day {
     number: @days_played(),
     conditions: morning.conditions,

@@ -1,6 +1,6 @@
 import random { Rng }
 import ./clock { shift_end, shift_start }
-import ./lanes { LaneTally }
+import ./lanes { LaneTally, LaneWeek, Missed }
 import ./pushcart { Trip }
 import ./streets { Place }
 import ./ward { LaneKind }
@@ -178,6 +178,66 @@ test "every day passes inspection, whatever the plan" (seed: Seed) {
     expect books.collected + books.out + books.missed == here.size
     expect books.fees.units == 300 * here.count(household => game.doorsteps[household].is_empty())
   }
+}
+
+// Works out a lane's week afresh, from the records of its days so far.
+fn inspect_lane_week(ward: Ward, days: [Day], lane: Size, shown: LaneWeek) {
+  tallies = days.map(day => (day.lanes else panic("a new day has lanes"))[lane].tally)
+  expect shown.tally == LaneTally {
+    collected: tallies.sum(tally => tally.collected),
+    out: tallies.sum(tally => tally.out),
+    missed_because: Missed {
+      absent: tallies.sum(tally => tally.missed_because.absent),
+      not_reached: tallies.sum(tally => tally.missed_because.not_reached),
+      cart_full: tallies.sum(tally => tally.missed_because.cart_full),
+    },
+    talks: tallies.sum(tally => tally.talks),
+    sorted_grams: tallies.sum(tally => tally.sorted_grams),
+    mixed_grams: tallies.sum(tally => tally.mixed_grams),
+    fees: tallies.sum(tally => tally.fees),
+    bags_waiting: tallies[tallies.size - 1].bags_waiting,
+  }
+
+  var left_out = List<Size>(), due = 0, collected = 0
+  for index, household in ward.households {
+    if household.lane != lane { continue }
+    its_due = days.count(day => day.experiences[index] is not :away)
+    its_collected = days.count(day => day.experiences[index] is :collected(_, _))
+    if its_due > 0 and its_collected == 0 { left_out.push(index) }
+    due += its_due
+    collected += its_collected
+  }
+
+  expect shown.left_out == left_out
+  expect shown.is_neglected() == (not left_out.is_empty() or 10 * collected < 7 * due)
+}
+
+test "a week's lanes agree with its days so far, whatever the plan" (seed: Seed) {
+  var game = Game(seed, :small), rng = random.new(seed), days = List<Day>()
+  for _ in 0..16 {
+    if rng.below(4) == 0 { game.replan_at_random(edit rng) }
+    days.push(game.play_day())
+    for index, week in game.weeks() {
+      lanes = week.lanes else panic("a new week has lanes")
+      expect lanes.size == game.ward.streets.lanes.size
+      for lane, shown in lanes {
+        inspect_lane_week(game.ward, days[7 * index..].first_items(7), lane, shown)
+      }
+    }
+  }
+}
+
+test "a game doesn't follow from one whose lanes it has changed without a day in their week" {
+  var earlier = Game(7, :small)
+  for _ in 0..8 { _ = earlier.play_day() }
+  var later = copy earlier
+  _ = later.play_day()
+  expect later.follows(earlier)
+  expect not Game { ..earlier, lane_books: later.lane_books }.follows(earlier)
+
+  var lane_books = copy later.lane_books
+  lane_books[0][0].tally.out += 1
+  expect not Game { ..later, lane_books }.follows(earlier)
 }
 
 test "a game doesn't follow from one whose ward, books, habits or bags it has lost" {

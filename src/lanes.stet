@@ -76,3 +76,52 @@ pub fn lane_days(
     }
   })
 }
+
+// A lane is neglected in a week when less than this share of its due visits end in a collection.
+pub const goal_lane_served_percent = 70
+
+// One lane's week so far. A household that's in neither list has had a collection.
+pub data LaneWeek {
+  tally: LaneTally = LaneTally {},
+  left_out: List<Size> = [],   // those that were due a visit, in ascending order
+  never_due: List<Size> = [],  // those that have been away on every day
+}
+
+pub fn LaneWeek.is_neglected(self) -> Bool {
+  not @left_out.is_empty()
+    or (@tally.served_percent() is some(served) and served < goal_lane_served_percent)
+}
+
+// The lanes before a week's first day.
+pub fn start_week(ward: Ward) -> List<LaneWeek> {
+  List.filled_by(ward.streets.lanes.size, lane => LaneWeek { never_due: ward.households_on(lane) })
+}
+
+// Adds one more day. `experiences` has an item for each household in the ward.
+pub fn LaneWeek.after(self, day: LaneTally, experiences: [Experience]) -> LaneWeek {
+  newly_due = @never_due.filter(household => experiences[household] is not :away)
+  LaneWeek {
+    tally: @tally.followed_by(day),
+    left_out: (@left_out + newly_due)
+      .filter(household => experiences[household] is not :collected(_, _))
+      .sorted(),
+    never_due: @never_due.filter(household => experiences[household] is :away),
+  }
+}
+
+fn LaneTally.followed_by(self, later: LaneTally) -> LaneTally {
+  LaneTally {
+    collected: @collected + later.collected,
+    out: @out + later.out,
+    missed_because: Missed {
+      absent: @missed_because.absent + later.missed_because.absent,
+      not_reached: @missed_because.not_reached + later.missed_because.not_reached,
+      cart_full: @missed_because.cart_full + later.missed_because.cart_full,
+    },
+    talks: @talks + later.talks,
+    sorted_grams: @sorted_grams + later.sorted_grams,
+    mixed_grams: @mixed_grams + later.mixed_grams,
+    fees: @fees + later.fees,
+    bags_waiting: later.bags_waiting,  // It already counts the earlier days' bags.
+  }
+}

@@ -247,6 +247,8 @@ test "a plan that's saved while days are played loses no day, and isn't lost" wi
     expect ann.get(game).int_at("days_played") == 2
     expect units_at(ann.get("{game}/weeks"), "weeks.0.total.fees")
       == [1, 2].sum(number => units_at(ann.get("{game}/log?day={number}"), "total.fees"))
+    expect sum_of_lanes(ann.get("{game}/lanes"), "fees")
+      == [1, 2].sum(number => sum_of_lanes(ann.get("{game}/log?day={number}"), "fees"))
   })
 }
 
@@ -433,6 +435,93 @@ test "a lane shows where an overworked cart's shift ran out" with scenarios {
   })
 }
 
+fn sum_of_lanes(reply: Reply, field: Str) -> Int {
+  List.filled_by(reply.int_at("lanes.size"), lane => units_at(reply, "lanes.{lane}.{field}")).sum()
+}
+
+const summed = ["collected", "out", "missed", "talks", "fees", "sorted_kg", "mixed_kg"]
+
+test "a week's lanes add up to its report, and stay as they were" with scenarios {
+  with_server(() => {
+    ann = sign_up("ann")
+    game = new_game(ann, ward_2)
+    report = ann.post("{game}/weeks", "")
+    week = ann.get("{game}/lanes")
+    expect week.int_at("week") == 1 and week.int_at("days") == 7
+    expect lane_names(week) == lane_names(ann.get("{game}/ward"))
+    expect on_lane(week, "B1-B2", "collected out missed served_percent") == "6 23 5 17"
+    expect on_lane(week, "B1-B2", "bags_waiting left_out") == "27 [15,16,17,18]"
+    expect grams_on_lane(week, "B1-B2") == 14_189
+    expect on_lane(week, "A2-A3", "collected out missed served_percent") == "48 11 10 69"
+    expect on_lane(week, "A2-A3", "left_out is_neglected") == "[] true"
+    expect summed.map(field => sum_of_lanes(week, field))
+      == [554, 123, 111, 0, 166_200, 145_905, 637_021]
+    for field in summed {
+      expect sum_of_lanes(week, field) == units_at(report, "total.{field}")
+    }
+
+    _ = ann.post("{game}/weeks", "")
+    kill()
+    start([])
+    expect ann.get("{game}/lanes?week=1").body == week.body
+    expect ann.get("{game}/lanes").int_at("week") == 2
+  })
+}
+
+test "a lane that's served 70% isn't neglected, unless someone is left out" with scenarios {
+  with_server(() => {
+    ann = sign_up("ann")
+    small = new_game(ann, `{"seed":23,"size":"small"}`)
+    medium = new_game(ann, `{"seed":14,"size":"medium"}`)
+    for game in [small, medium] { _ = ann.post("{game}/weeks", "") }
+    expect on_lane(
+      ann.get("{small}/lanes"),
+      "B1-C1",
+      "collected missed served_percent is_neglected",
+    ) == "34 14 70 false"
+    expect on_lane(ann.get("{medium}/lanes"), "A3-B3", "served_percent left_out is_neglected")
+      == "84 [157] true"
+  })
+}
+
+test "a lane that changes carts keeps its earlier day, and its week has both" with scenarios {
+  with_server(() => {
+    ann = sign_up("ann")
+    game = new_game(ann, ward_2)
+    _ = ann.post("{game}/days", "")
+    first = ann.get("{game}/log")
+    swapped = SentPlan { walks: plan_of(ann, game).walks.reversed(), talks: [] }
+    _ = ann.put("{game}/plan", json.encode(swapped))
+    _ = ann.post("{game}/days", "")
+    expect ann.get("{game}/log?day=1").body == first.body
+    expect on_lane(first, "C1-D1", "cart collected") == "2 7"
+    expect on_lane(ann.get("{game}/log?day=2"), "C1-D1", "cart missed missed_because.absent")
+      == "1 7 7"
+
+    week = ann.get("{game}/lanes")
+    expect week.int_at("days") == 2
+    expect on_lane(week, "C1-D1", "served_percent bags_waiting left_out is_neglected")
+      == "50 7 [] true"
+  })
+}
+
+test "only a week with a played day has lanes, and only for its own player" with scenarios {
+  with_server(() => {
+    (ann, bo) = (sign_up("ann"), sign_up("bo"))
+    game = new_game(ann, ward_2)
+    path = "{game}/lanes"
+    expect ann.get(path).status() == 404 and ann.get("{path}?week=1").status() == 404
+    _ = ann.post("{game}/days", "")
+    expect ann.get(path).int_at("week") == 1 and ann.get(path).int_at("days") == 1
+    for week in [0, 2, -1, Int.min_value(), Int.max_value()] {
+      expect ann.get("{path}?week={week}").status() == 404
+    }
+
+    for week in ["x", "1.5", ""] { expect ann.get("{path}?week={week}").status() == 400 }
+    expect bo.get(path).status() == 404 and anonymous().get(path).status() == 401
+  })
+}
+
 test "a household shows its habit, and the days that shaped it" with scenarios {
   with_server(() => {
     ann = sign_up("ann")
@@ -493,7 +582,9 @@ test "someone else's game is not found, on every route" with scenarios {
     (ann, bo) = (sign_up("ann"), sign_up("bo"))
     game = new_game(ann)
     _ = ann.post("{game}/days", "")
-    for page in ["", "/ward", "/map", "/plan", "/preview", "/log", "/weeks", "/households"] {
+    for page in [
+      "", "/ward", "/map", "/plan", "/preview", "/log", "/weeks", "/lanes", "/households",
+    ] {
       expect ann.get("{game}{page}").status() == 200 and bo.get("{game}{page}").status() == 404
     }
 
@@ -520,6 +611,8 @@ test "each game shows its own days, among its player's others and a stranger's" 
       expect player.get("{path}/preview").body == json.encode(views.day_log(streets, next_day))
       expect player.get("{path}/weeks").json_at("weeks")
         == json.encode(views.week_reports(alone.game.weeks()))
+      expect player.get("{path}/lanes").body
+        == json.encode(views.week_lanes(streets, 0, alone.game.weeks()[0]))
       expect player.get("{path}/households").json_at("households") == json.encode(
         List.filled_by(alone.game.habits.size, i => views.household_view(alone.game, i, alone.days))
       )

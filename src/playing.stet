@@ -9,7 +9,7 @@ import ./access
 import ./game { Game, YearIsOver }
 import ./played { play_days, Played }
 import ./state { database, State }
-import ./views { DayLog, HouseholdView, WeekReport }
+import ./views { DayLog, HouseholdView, WeekLanes, WeekReport }
 import ./weeks { days_per_week }
 
 pub fn add_routes(edit router: http.Router<Text>) {
@@ -18,6 +18,7 @@ pub fn add_routes(edit router: http.Router<Text>) {
   router.read("GET /games/:id/preview", preview)
   router.write("POST /games/:id/weeks", play_week)
   router.read("GET /games/:id/weeks", show_weeks)
+  router.read("GET /games/:id/lanes", show_lanes)
   router.read("GET /games/:id/households", show_households)
 }
 
@@ -84,6 +85,23 @@ fn show_weeks(caller: SignedIn<Text>, request: Request, id: Str) -> WeeksView {
   database.read(request, state => {
     game = access.game(state, access.viewer_for(caller), id)
     WeeksView { weeks: views.week_reports(game.weeks()) }
+  })
+}
+
+// Without a week, it's the latest one that has a played day.
+data WhichWeek { week: Int? = none }
+WhichWeek is http.Query { null_is_none = false }
+
+fn show_lanes(caller: SignedIn<Text>, request: Request, id: Str, which: WhichWeek) -> WeekLanes {
+  database.read(request, state => {
+    game = access.game(state, access.viewer_for(caller), id)
+    weeks = game.weeks()
+    number = which.week else weeks.size
+    if not 1 <= number <= weeks.size { fail error.not_found() }
+    views.week_lanes(game.ward.streets, number - 1, weeks[number - 1]) else fail error.conflict(
+      "Some of that week was played before lanes had figures.",
+      code: "no_lane_figures",
+    )
   })
 }
 

@@ -4,7 +4,7 @@ import json { Json }
 import ./clock { hour, Seconds, time_text }
 import ./game { Day, Game }
 import ./habits { Experience }
-import ./lanes { LaneDay, LaneTally, Missed }
+import ./lanes { LaneDay, LaneTally, LaneWeek, Missed }
 import ./morning { Conditions, Weather }
 import ./rounds { Outcome, Round }
 import ./streets { Place, Streets }
@@ -139,6 +139,34 @@ pub fn week_reports(weeks: [Week]) -> List<WeekReport> {
     total: figures(tally.total(weeks[index].carts)),
     carts: weeks[index].carts.map(figures),
   })
+}
+
+pub data WeekLanes is Json { week: Int, days: Int, lanes: List<LaneWeekView> }
+
+pub data LaneWeekView {
+  name: Text,
+  figures: Flat<LaneFigures>,
+  left_out: List<Int>,
+  is_neglected: Bool,
+}
+
+// This is none if the week has no lane figures.
+pub fn week_lanes(streets: Streets, index: Size, week: Week) -> WeekLanes? {
+  lanes = try week.lanes
+  WeekLanes {
+    week: index + 1,
+    days: week.days,
+    lanes: List.filled_by(lanes.size, lane => lane_week_view(streets.lane_name(lane), lanes[lane])),
+  }
+}
+
+fn lane_week_view(name: Str, lane: LaneWeek) -> LaneWeekView {
+  LaneWeekView {
+    name,
+    figures: Flat(lane_figures(lane.tally)),
+    left_out: lane.left_out.map(household => household + 1),
+    is_neglected: lane.is_neglected(),
+  }
 }
 
 pub data DayLog {

@@ -155,9 +155,9 @@ test "a day's summary and its log show its own morning, and the total of all its
 
 test "weeks are numbered from 1, and each shows its own carts, total and goal" {
   weeks = [
-    Week { days: 7, carts: [busy, quiet] },
-    Week { days: 7, carts: [quiet, quiet] },
-    Week { days: 2, carts: [quiet, Tally {}] },
+    Week { days: 7, carts: [busy, quiet], lanes: none },
+    Week { days: 7, carts: [quiet, quiet], lanes: none },
+    Week { days: 2, carts: [quiet, Tally {}], lanes: none },
   ]
 
   reports = week_reports(weeks)

@@ -1,5 +1,8 @@
 // Weekly reports, and the goal that a player works toward.
+import ./habits { Experience }
+import ./lanes { LaneDay, LaneWeek, start_week }
 import ./tally { is_sum_of, Tally, total }
+import ./ward { Ward }
 
 pub const days_per_week = 7
 
@@ -7,8 +10,13 @@ pub const days_per_week = 7
 pub const goal_sorted_percent = 70
 pub const goal_served_percent = 90
 
-// `days` is less than 7 for a week that's still being played.
-pub data Week { days: Size, carts: List<Tally> }
+// `days` is less than 7 for a week that's still being played. `lanes` is none if one of its days
+// was played before lanes had figures.
+pub data Week { days: Size, carts: List<Tally>, lanes: List<LaneWeek>? }
+
+// The lanes of each week that has lane figures, by the week's index. A game is held in memory and
+// saved whole, so it keeps these sums, and leaves each day's lanes to that day's record.
+pub type LaneBooks = Map<Size, List<LaneWeek>>
 
 // Every day is in one week, and each of a cart's figures is the sum of just that week's days.
 pub spec fn add_up(weeks: [Week], books: [List<Tally>], carts: Int) -> Bool {
@@ -21,7 +29,7 @@ pub spec fn add_up(weeks: [Week], books: [List<Tally>], carts: Int) -> Bool {
 }
 
 // `books` has a tally for each cart on each day played.
-pub fn weeks_in(books: [List<Tally>], carts: Size) -> List<Week> {
+pub fn weeks_in(books: [List<Tally>], lane_books: LaneBooks, carts: Size) -> List<Week> {
   claim add_up(result, books, carts)
 
   List.filled_by(books.size.ceil_div(days_per_week), index => {
@@ -29,8 +37,24 @@ pub fn weeks_in(books: [List<Tally>], carts: Size) -> List<Week> {
     Week {
       days: days.size,
       carts: List.filled_by(carts, cart => total(days.map(day => day[cart]))),
+      lanes: lane_books.get(index),
     }
   })
+}
+
+// Adds a day's lanes to their week, unless that began without lane figures.
+pub fn enter_lanes(
+  edit lane_books: LaneBooks,
+  ward: Ward,
+  days_before: Size,
+  lanes: [LaneDay],
+  experiences: [Experience],
+) {
+  index = days_before / days_per_week
+  if days_before % days_per_week == 0 { lane_books[index] = start_week(ward) }
+  so_far = lane_books.get(index) else return
+  lane_books[index] =
+    List.filled_by(lanes.size, lane => so_far[lane].after(lanes[lane].tally, experiences))
 }
 
 pub fn Week.meets_goal(self) -> Bool {
