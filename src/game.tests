@@ -282,10 +282,37 @@ fn Game.replan_with_care(edit self) {
   @replan(walks, talks)
 }
 
+// Tries the next day with each of the slowest cart's lanes moved to the end of the quickest's walk,
+// and keeps the walks that make the most collections.
+fn Game.relieve_slowest_cart(edit self) {
+  rounds = @preview(@plan.walks).rounds
+  quickest = rounds.find_min_by(round => round.ended) else panic("a ward has carts")
+  slowest = rounds.find_max_by(round => round.ended) else panic("a ward has carts")
+  choices = [@plan.walks] + List.filled_by(@plan.walks[slowest].size, at => {
+    var walks = copy @plan.walks
+    leg = walks[slowest].remove(at)
+    walks[quickest].push(leg)
+    walks
+  })
+
+  best = choices.max_by(walks => tally.total(@preview(walks).tallies).collected)
+  @replan(best else panic("the standing walks are a choice"), @plan.talks)
+}
+
+fn Game.preview(self, walks: List<List<Leg>>) -> Day {
+  var trial = copy self
+  trial.replan(walks, @plan.talks)
+  trial.play_day()
+}
+
 fn goal_week(seed: Seed, is_careful: Bool) -> Int? {
   var game = Game(seed, :medium)
   for _ in 0..12 {
-    if is_careful { game.replan_with_care() }
+    if is_careful {
+      game.replan_with_care()
+      game.relieve_slowest_cart()
+    }
+
     for _ in 0..7 { _ = game.play_day() }
   }
 

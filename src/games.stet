@@ -5,6 +5,7 @@ import server/private_rows { Private }
 import server/verbs { Verbs }
 import ./access
 import ./game { Game }
+import ./lanes { goal_lane_served_percent }
 import ./state { database }
 import ./views { MorningView }
 import ./ward { Seed, WardSize }
@@ -29,7 +30,13 @@ data GameView {
 
 GameView is Json { writes_null = true }
 
-data GoalView { sorted_percent: Int, served_percent: Int, met_in_week: Int? }
+data GoalView {
+  sorted_percent: Int,
+  served_percent: Int,
+  lane_served_percent: Int,
+  met_in_week: Int?,
+}
+
 GoalView is Json { writes_null = true }
 
 fn game_view(id: Str, game: Game) -> GameView {
@@ -42,6 +49,7 @@ fn game_view(id: Str, game: Game) -> GameView {
     goal: GoalView {
       sorted_percent: goal_sorted_percent,
       served_percent: goal_served_percent,
+      lane_served_percent: goal_lane_served_percent,
       met_in_week: game.weeks().find_where(week => week.meets_goal()).map(index => index + 1),
     },
     next_morning: if game.is_over() {

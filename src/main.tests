@@ -307,17 +307,19 @@ test "a game shows the first week whose report met the goal, even after a worse 
     with scenarios {
   with_server(() => {
     ann = sign_up("ann")
-    game = new_game(ann, `{"seed":1,"size":"small"}`)  // The inherited plan wins in this ward.
-    for week in 1..=12 {
+    game = new_game(ann, `{"seed":78,"size":"small"}`)  // The inherited plan wins in this ward.
+    for week in 1..=16 {
       report = ann.post("{game}/weeks", "")
-      is_met =
-        report.int_at("total.sorted_percent") >= 70 and report.int_at("total.served_percent") >= 90
-      expect report.json_at("meets_goal") == "{is_met}" and is_met == (9 <= week <= 11)
-      expect ann.get(game).json_at("goal.met_in_week") == if week < 9 { "null" } else { "9" }
+      is_met = report.int_at("total.sorted_percent") >= 70
+        and report.int_at("total.served_percent") >= 90
+        and report.int_at("neglected_lanes.size") == 0
+      expect report.json_at("meets_goal") == "{is_met}" and is_met == (10 <= week <= 15)
+      expect ann.get(game).json_at("goal.met_in_week") == if week < 10 { "null" } else { "10" }
     }
 
     shown = ann.get(game)
-    expect shown.json_at("goal") == `{"sorted_percent":70,"served_percent":90,"met_in_week":9}`
+    expect shown.json_at("goal")
+      == `{"sorted_percent":70,"served_percent":90,"lane_served_percent":70,"met_in_week":10}`
     expect ann.get("/games").json_at("games.0") == shown.body
   })
 }
@@ -446,6 +448,7 @@ test "a week's lanes add up to its report, and stay as they were" with scenarios
     ann = sign_up("ann")
     game = new_game(ann, ward_2)
     report = ann.post("{game}/weeks", "")
+    expect report.json_at("neglected_lanes") == `["B1-B2","A2-B2","A2-A3","D2-D3","B3-C3"]`
     week = ann.get("{game}/lanes")
     expect week.int_at("week") == 1 and week.int_at("days") == 7
     expect lane_names(week) == lane_names(ann.get("{game}/ward"))
@@ -519,6 +522,53 @@ test "only a week with a played day has lanes, and only for its own player" with
 
     for week in ["x", "1.5", ""] { expect ann.get("{path}?week={week}").status() == 400 }
     expect bo.get(path).status() == 404 and anonymous().get(path).status() == 401
+  })
+}
+
+// In ward 2, this reaches the goal's two figures in week 10, and leaves two lanes behind.
+const careless_plan = SentPlan {
+  walks: [
+    ["C2-B2", "A2-A3", "A3-B3", "B3-B2", "B2-A2", "A2-A1", "A1-B1", "B1-B2"],
+    ["D1-D2", "C3-B3", "C3-C2", "C2-C1", "C1-D1", "D2-D3", "D3-C3"],
+  ],
+  talks: [],
+}
+
+const fair_plan = SentPlan {
+  walks: [
+    ["C2-C3", "B3-C3", "D1-D2", "C1-D1", "C1-C2", "C3-D3", "D3-D2"],
+    ["A2-A3", "A3-B3", "B3-B2", "C2-B2", "A2-A1", "A1-B1", "B1-B2", "B2-A2"],
+  ],
+  talks: [],
+}
+
+test "a week that reaches both figures misses the goal if it leaves a lane behind" with scenarios {
+  with_server(() => {
+    ann = sign_up("ann")
+    game = new_game(ann, ward_2)
+    _ = ann.put("{game}/plan", json.encode(careless_plan))
+    for _ in 0..9 { _ = ann.post("{game}/weeks", "") }
+    (report, week) = (ann.post("{game}/weeks", ""), ann.get("{game}/lanes"))
+    expect report.int_at("total.sorted_percent") == 74
+      and report.int_at("total.served_percent") == 91
+    expect report.json_at("neglected_lanes") == `["A2-B2","D2-D3"]`
+    expect on_lane(week, "A2-B2", "bags_waiting") == "212"
+    expect on_lane(week, "D2-D3", "bags_waiting") == "329"
+    expect report.json_at("meets_goal") == "false"
+    expect ann.get(game).json_at("goal.met_in_week") == "null"
+  })
+}
+
+test "a plan that neglects no lane meets the goal in the same ward" with scenarios {
+  with_server(() => {
+    ann = sign_up("ann")
+    game = new_game(ann, ward_2)
+    _ = ann.put("{game}/plan", json.encode(fair_plan))
+    for _ in 0..10 {
+      expect ann.post("{game}/weeks", "").json_at("neglected_lanes") == "[]"
+    }
+
+    expect ann.get(game).int_at("goal.met_in_week") == 10
   })
 }
 
@@ -610,7 +660,7 @@ test "each game shows its own days, among its player's others and a stranger's" 
       expect player.get("{path}/log").body == json.encode(views.day_log(streets, alone.days[0]))
       expect player.get("{path}/preview").body == json.encode(views.day_log(streets, next_day))
       expect player.get("{path}/weeks").json_at("weeks")
-        == json.encode(views.week_reports(alone.game.weeks()))
+        == json.encode(views.week_reports(streets, alone.game.weeks()))
       expect player.get("{path}/lanes").body
         == json.encode(views.week_lanes(streets, 0, alone.game.weeks()[0]))
       expect player.get("{path}/households").json_at("households") == json.encode(

@@ -37,7 +37,8 @@ fn play_week(caller: SignedIn<Text>, request: Request, id: Str) -> Response {
     game = access.game(state, access.writer_for(tx), id)
     days_left = days_per_week - game.days_played() % days_per_week
     played = play(game, days_left)
-    report = views.week_reports(played.game.weeks()).last() else panic("a week was just played")
+    reports = views.week_reports(played.game.ward.streets, played.game.weeks())
+    report = reports.last() else panic("a week was just played")
     save(edit state, tx, id, played)
     Created(report).respond()
   })
@@ -84,7 +85,7 @@ data WeeksView is Json { weeks: List<WeekReport> }
 fn show_weeks(caller: SignedIn<Text>, request: Request, id: Str) -> WeeksView {
   database.read(request, state => {
     game = access.game(state, access.viewer_for(caller), id)
-    WeeksView { weeks: views.week_reports(game.weeks()) }
+    WeeksView { weeks: views.week_reports(game.ward.streets, game.weeks()) }
   })
 }
 

@@ -115,15 +115,18 @@ pub fn day_summary(day: Day) -> DaySummary {
   }
 }
 
-pub data WeekReport is Json {
+pub data WeekReport {
   week: Int,
   days: Int,
   meets_goal: Bool,
+  neglected_lanes: List<Text>?,
   total: Figures,
   carts: List<Figures>,
 }
 
-pub fn week_reports(weeks: [Week]) -> List<WeekReport> {
+pub WeekReport is Json { writes_null = true }
+
+pub fn week_reports(streets: Streets, weeks: [Week]) -> List<WeekReport> {
   claim result.size == weeks.size
   claim every index, report in result {
     report.week == index + 1
@@ -136,6 +139,8 @@ pub fn week_reports(weeks: [Week]) -> List<WeekReport> {
     week: index + 1,
     days: weeks[index].days,
     meets_goal: weeks[index].meets_goal(),
+    neglected_lanes: weeks[index].neglected_lanes()
+      .map(lanes => lanes.map(lane => streets.lane_name(lane))),
     total: figures(tally.total(weeks[index].carts)),
     carts: weeks[index].carts.map(figures),
   })

@@ -160,12 +160,26 @@ test "weeks are numbered from 1, and each shows its own carts, total and goal" {
     Week { days: 2, carts: [quiet, Tally {}], lanes: none },
   ]
 
-  reports = week_reports(weeks)
+  reports = week_reports(two_lanes, weeks)
   expect reports.map(
     report => (report.week, report.days, report.meets_goal, report.total.collected)
   ) == [(1, 7, false, 31), (2, 7, true, 2), (3, 2, false, 1)]
   expect reports[0].carts == [figures(busy), figures(quiet)]
   expect reports[2].carts == [figures(quiet), figures(Tally {})]
+}
+
+test "a report names its neglected lanes, and has null if its week has no lane figures" {
+  (fine, neglected) = (LaneWeek { tally: busy_lane }, LaneWeek { left_out: [3] })
+  reports = week_reports(two_lanes, [
+    Week { days: 7, carts: [quiet], lanes: none },
+    Week { days: 7, carts: [quiet], lanes: [fine, fine] },
+    Week { days: 7, carts: [quiet], lanes: [fine, neglected] },
+    Week { days: 2, carts: [quiet], lanes: [neglected, neglected] },
+  ])
+
+  expect reports.map(report => report.meets_goal) == [true, true, false, false]
+  expect reports.map(report => copy json.parse(json.encode(report)).at("neglected_lanes").json())
+    == ["null", "[]", `["B1-C1"]`, `["A1-B1","B1-C1"]`]
 }
 
 test experience_text {

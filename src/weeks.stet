@@ -6,7 +6,7 @@ import ./ward { Ward }
 
 pub const days_per_week = 7
 
-// The goal is one whole week in which both of these are reached.
+// The goal is one whole week in which both of these are reached, and no lane is neglected.
 pub const goal_sorted_percent = 70
 pub const goal_served_percent = 90
 
@@ -57,6 +57,13 @@ pub fn enter_lanes(
     List.filled_by(lanes.size, lane => so_far[lane].after(lanes[lane].tally, experiences))
 }
 
+// The indexes of the neglected lanes, or none if the week has no lane figures.
+pub fn Week.neglected_lanes(self) -> List<Size>? {
+  lanes = try @lanes
+  List.filled_by(lanes.size, lane => Size(lane)).filter(lane => lanes[lane].is_neglected())
+}
+
+// A week that has no lane figures is judged without them, so that nobody loses a win.
 pub fn Week.meets_goal(self) -> Bool {
   whole_ward = total(@carts)
   @days == days_per_week
@@ -64,4 +71,5 @@ pub fn Week.meets_goal(self) -> Bool {
     and sorted >= goal_sorted_percent
     and whole_ward.served_percent() is some(served)
     and served >= goal_served_percent
+    and not (@lanes is some(lanes) and lanes.any(lane => lane.is_neglected()))
 }
