@@ -3,6 +3,7 @@ import ./clock { shift_end, shift_start }
 import ./lanes { LaneTally, LaneWeek, Missed }
 import ./pushcart { Trip }
 import ./streets { Place }
+import ./views
 import ./ward { LaneKind }
 
 // Deals the lanes out at random, so that some carts are overworked and others idle.
@@ -252,6 +253,46 @@ test "a game doesn't follow from one whose ward, books, habits or bags it has lo
   expect not Game { ..earlier, doorsteps: fresh.doorsteps }.follows(earlier)
   expect not Game { ..later, books: later.books.reversed() }.follows(earlier)
   expect not Game { ..later, ward: Ward { ..later.ward, seed: 8 } }.follows(earlier)
+}
+
+// Plays some days, and returns the game as it would be read if they'd been saved without lanes.
+fn saved_before_lanes(take game: Game, days: Int) -> Game {
+  for _ in 0..days { _ = game.play_day() }
+  Game { ..game, lane_books: Map() }
+}
+
+test "an old game has lane figures from the first week that it plays whole" {
+  old_days = each(0, 1, 6, 7, 8)
+  var game = saved_before_lanes(Game(7, :small), old_days), fresh = Game(7, :small)
+  for _ in old_days..21 { expect game.play_day().lanes is not none }
+  for _ in 0..21 { _ = fresh.play_day() }
+  expect game.weeks() == List.filled_by(3, index => {
+    week = fresh.weeks()[index]
+    if 7 * index < old_days { Week { ..week, lanes: none } } else { week }
+  })
+}
+
+test "an old game keeps its win, and its later weeks have the new goal" {
+  var game = Game(2, :small)
+  legs = plan.legs_by_name(game.ward.streets)
+  walks = [
+    "C2-B2 A2-A3 A3-B3 B3-B2 B2-A2 A2-A1 A1-B1 B1-B2",
+    "D1-D2 C3-B3 C3-C2 C2-C1 C1-D1 D2-D3 D3-C3",
+  ]
+  game.replan(walks.map(walk => walk.words().map(name => legs[name])), [])
+  game = saved_before_lanes(game, 72)
+  expect game.weeks().find_where(week => week.meets_goal()) == 9
+  for _ in 72..84 { expect game.play_day().lanes is not none }
+
+  (streets, weeks) = (game.ward.streets, game.weeks())
+  [.., eleventh, twelfth] = views.week_reports(streets, weeks) else panic("12 weeks were played")
+  expect eleventh.meets_goal and eleventh.neglected_lanes is none
+  expect views.week_lanes(streets, 10, weeks[10]) is none
+  expect twelfth.total.sorted_percent == 86 and twelfth.total.served_percent == 91
+  expect not twelfth.meets_goal and twelfth.neglected_lanes == ["A2-B2", "D2-D3"]
+  neglected = (weeks[11].lanes else panic("week 12 has lanes")).filter(lane => lane.is_neglected())
+  expect neglected.map(lane => lane.tally.bags_waiting) == [281, 398]
+  expect weeks.find_where(week => week.meets_goal()) == 9
 }
 
 test "a game ends after 52 weeks" {

@@ -90,7 +90,7 @@ fn main() {
   if api.get("/games/{id}/log?day=1").body != first_log { panic("the first day's log has changed") }
 
   // Each of these fails unless it gets a 2xx.
-  for page in ["ward", "map", "plan", "log", "weeks"] { _ = api.get("/games/{id}/{page}") }
+  for page in ["ward", "map", "plan", "log", "weeks", "lanes"] { _ = api.get("/games/{id}/{page}") }
   _ = api.request("/games/{id}", web.Request { method: "DELETE" })
 
   // On Windows, :term is a kill.

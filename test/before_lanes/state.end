@@ -1,0 +1,2 @@
+
+4181494950 27238 15 2 9327

@@ -1,0 +1,1 @@
+LK¸ÌÏ8óVrJúF±#‰vUÚ„:ê«×¯àˆ8ðÛ
