@@ -1,18 +1,18 @@
 // One player's game: a ward, the standing plan, and what the days so far have left behind.
-part proofs/fees
+part proofs/carts
 
 import random
 import server/store
 import ./bags { Bag }
 import ./habits { Experience, Habit }
-import ./lanes { lane_days, LaneDay }
+import ./lanes { lane_days, LaneDay, of_lane }
 import ./morning { Conditions, Morning }
 import ./plan { is_workable, Leg, Plan }
 import ./rounds {
   answered_by_those_home, delivered, experience_of, is_honest, make_rounds, opened_its_door, Round,
   waiting,
 }
-import ./tally { accounts_for, counts_up, Tally }
+import ./tally { accounts_for, counts_up, Figure, of_bag, of_cart, of_experience, of_ward, Tally }
 import ./ward { Seed, Ward, WardSize }
 import ./weeks { add_up, days_per_week, enter_lanes, LaneBooks, Week, weeks_in }
 
@@ -187,10 +187,29 @@ pub fn Game.play_day(edit self) -> Day {
       == 300 * result.experiences.count(experience => experience is :collected(_, _))
   }
 
+  // The day has figures for every lane, and they add up to the same as the carts' do.
+  claim if succeeds {
+    result.lanes is some(lanes)
+      and lanes.size == @ward.streets.lanes.size
+      and every figure: Figure {
+        lanes.sum(lane => of_lane(figure, lane.tally))
+          == result.tallies.sum(tally => of_cart(figure, tally))
+      }
+  }
+
   if @is_over() { fail YearIsOver {} }
   morning = @next_morning()
   var doorsteps = morning.with_new_bags(@doorsteps, @habits)
+  spec at_dawn = doorsteps
   rounds = make_rounds(@ward, @plan, morning, edit doorsteps)
+  prove every bag: Bag {
+    if bag.household >= @ward.households.size {
+      every round in rounds { not round.delivered.has(bag) }
+    }
+  } by {
+    came_from_a_doorstep(bag, at_dawn, doorsteps, rounds)
+  }
+
   experiences = List.filled_by(@habits.size, household => experience_of(household, morning, rounds))
   @habits =
     List.filled_by(@habits.size, household => @habits[household].after(experiences[household]))
@@ -199,7 +218,14 @@ pub fn Game.play_day(edit self) -> Day {
     rounds.size,
     cart => Tally.of(rounds[cart], experiences_along(@plan.walks[cart], @ward, experiences)),
   )
-  proof fees_add_up(@plan, @ward, experiences, tallies)
+  prove every figure: Figure {
+    tallies.sum(tally => of_cart(figure, tally)) == of_ward(figure, experiences, rounds)
+  } by {
+    carts_add_up(figure, @plan, @ward, experiences, rounds, tallies)
+  }
+
+  proof fees_add_up(experiences, rounds, tallies)
+
   lanes = lane_days(@ward, @plan, morning.conditions.absent_cart, rounds, experiences, @doorsteps)
   enter_lanes(edit @lane_books, @ward, @days_played(), lanes, experiences)
   @books.push(tallies)

@@ -1,10 +1,12 @@
 // Each lane's share of the books, so that a player can see which lane is let down, and why.
+part proofs/lanes
+
 import ./bags { Bag, weight }
 import ./clock { Seconds }
 import ./habits { Experience }
 import ./plan { Plan }
-import ./rounds { Round }
-import ./tally { fee, percent, Rupees }
+import ./rounds { Round, Visit }
+import ./tally { fee, Figure, of_bag, of_experience, of_ward, percent, Rupees }
 import ./ward { Ward }
 
 // Why visits were missed: the collector was absent, the shift ended first, or a visit was cut
@@ -22,6 +24,19 @@ pub data LaneTally {
   mixed_grams: Int = 0,
   fees: Rupees = 0,
   bags_waiting: Int = 0,
+}
+
+pub spec fn of_lane(figure: Figure, tally: LaneTally) -> Int {
+  why = tally.missed_because
+  match figure {
+    :collected => tally.collected
+    :out => tally.out
+    :missed => why.absent + why.not_reached + why.cart_full
+    :talks => tally.talks
+    :sorted_grams => tally.sorted_grams
+    :mixed_grams => tally.mixed_grams
+    :fees => tally.fees.units
+  }
 }
 
 pub fn LaneTally.missed(self) -> Int {
@@ -46,35 +61,99 @@ pub fn lane_days(
   experiences: [Experience],
   doorsteps: [List<Bag>],
 ) -> List<LaneDay> {
-  all_visits = rounds.flat_map(round => round.visits)
-  all_bags = rounds.flat_map(round => round.delivered)
-  List.filled_by(plan.lane_count, lane => {
-    (cart, households) = (plan.cart_of(lane), ward.households_on(lane))
-    visits = all_visits.filter(visit => ward.households[visit.household].lane == lane)
-    bags = all_bags.filter(bag => ward.households[bag.household].lane == lane)
-    collected = households.count(household => experiences[household] is :collected(_, _))
-    cart_full = visits.count(visit => visit.outcome is :cart_full)
-    unvisited = households.count(household => experiences[household] is :missed) - cart_full
-    LaneDay {
-      cart,
-      first_knock: visits.first()?.at,
-      last_knock: visits.last()?.at,
-      tally: LaneTally {
-        collected,
-        out: households.count(household => experiences[household] is :out),
-        missed_because: if absent_cart == cart {
-          Missed { absent: unvisited, cart_full }
-        } else {
-          Missed { not_reached: unvisited, cart_full }
-        },
-        talks: households.count(household => experiences[household] is :collected(_, true)),
-        sorted_grams: weight(bags.filter(bag => bag.is_sorted)),
-        mixed_grams: weight(bags.filter(bag => not bag.is_sorted)),
-        fees: fee * collected,
-        bags_waiting: households.sum(household => doorsteps[household].size),
-      },
-    }
+  proved require experiences.size == ward.households.size
+  proved require every household in ward.households { household.lane < plan.lane_count }
+  proved require every round in rounds {
+    every bag in round.delivered { bag.household < ward.households.size }
+  }
+
+  claim result.size == plan.lane_count
+  claim every figure: Figure {
+    result.sum(lane => of_lane(figure, lane.tally)) == of_ward(figure, experiences, rounds)
+  }
+
+  visits = rounds.flat_map(round => round.visits)
+  bags = rounds.flat_map(round => round.delivered)
+  lanes = List.filled_by(plan.lane_count, lane => {
+    LaneDay.of(ward, lane, plan.cart_of(lane), absent_cart, visits, bags, experiences, doorsteps)
   })
+
+  prove every figure: Figure {
+    lanes.sum(lane => of_lane(figure, lane.tally)) == of_ward(figure, experiences, rounds)
+  } by {
+    lanes_add_up(figure, lanes, ward, experiences, rounds, bags)
+  }
+
+  lanes
+}
+
+// Picks out one lane's part of the whole ward's day.
+fn LaneDay.of(
+  ward: Ward,
+  lane: Size,
+  cart: Size,
+  absent_cart: Size?,
+  all_visits: [Visit],
+  all_bags: [Bag],
+  all_experiences: [Experience],
+  doorsteps: [List<Bag>],
+) -> LaneDay {
+  claim counts_up(
+    result.tally,
+    on_lane(lane, ward, all_experiences),
+    from_lane(lane, ward, all_bags),
+  )
+
+  households = ward.households_on(lane)
+  experiences = households.map(household => all_experiences[household])
+  visits = all_visits.filter(visit => ward.households[visit.household].lane == lane)
+  bags = all_bags.filter(bag => ward.households[bag.household].lane == lane)
+  prove experiences == on_lane(lane, ward, all_experiences)
+  prove bags == from_lane(lane, ward, all_bags)
+  collected = experiences.count(experience => experience is :collected(_, _))
+  cart_full = visits.count(visit => visit.outcome is :cart_full)
+  unvisited = experiences.count(experience => experience is :missed) - cart_full
+  LaneDay {
+    cart,
+    first_knock: visits.first()?.at,
+    last_knock: visits.last()?.at,
+    tally: LaneTally {
+      collected,
+      out: experiences.count(experience => experience is :out),
+      missed_because: if absent_cart == cart {
+        Missed { absent: unvisited, cart_full }
+      } else {
+        Missed { not_reached: unvisited, cart_full }
+      },
+      talks: experiences.count(experience => experience is :collected(_, true)),
+      sorted_grams: weight(bags.filter(bag => bag.is_sorted)),
+      mixed_grams: weight(bags.filter(bag => not bag.is_sorted)),
+      fees: fee * collected,
+      bags_waiting: households.sum(household => doorsteps[household].size),
+    },
+  }
+}
+
+// The tally counts each of these households' days once, with a fee for each collection, and weighs
+// each of these bags once.
+spec fn counts_up(tally: LaneTally, experiences: [Experience], bags: [Bag]) -> Bool {
+  tally.collected == experiences.count(experience => experience is :collected(_, _))
+    and tally.talks == experiences.count(experience => experience is :collected(_, true))
+    and tally.out == experiences.count_of(:out)
+    and of_lane(:missed, tally) == experiences.count_of(:missed)
+    and tally.fees.units == 300 * tally.collected
+    and tally.sorted_grams == bags.sum(bag => if bag.is_sorted { bag.wet + bag.dry } else { 0 })
+    and tally.mixed_grams == bags.sum(bag => if bag.is_sorted { 0 } else { bag.wet + bag.dry })
+}
+
+spec fn on_lane(lane: Int, ward: Ward, experiences: [Experience]) -> [Experience] {
+  range_list(0, ward.households.size)
+    .filter(index => ward.households.get(index)?.lane == lane)
+    .map(index => experiences.get(index) else :away)
+}
+
+spec fn from_lane(lane: Int, ward: Ward, bags: [Bag]) -> [Bag] {
+  bags.filter(bag => ward.households.get(bag.household)?.lane == lane)
 }
 
 // A lane is neglected in a week when less than this share of its due visits end in a collection.

@@ -137,3 +137,42 @@ pub fn Tally.served_percent(self) -> Int? { percent(@collected, @collected + @ou
 pub fn percent(part: Int, whole: Int) -> Int? {
   if whole == 0 { none } else { 100 * part / whole }
 }
+
+// The figures that are kept both for carts and for lanes. Weights are in grams, and fees in paise.
+pub type Figure = collected | out | missed | talks | sorted_grams | mixed_grams | fees
+
+pub spec fn of_cart(figure: Figure, tally: Tally) -> Int {
+  match figure {
+    :collected => tally.collected
+    :out => tally.out
+    :missed => tally.missed
+    :talks => tally.talks
+    :sorted_grams => tally.sorted_grams
+    :mixed_grams => tally.mixed_grams
+    :fees => tally.fees.units
+  }
+}
+
+// What one household's day adds to a figure.
+pub spec fn of_experience(figure: Figure, experience: Experience) -> Int {
+  match (figure, experience) {
+    (:collected, :collected(_, _)) | (:talks, :collected(_, true)) => 1
+    (:out, :out) | (:missed, :missed) => 1
+    (:fees, :collected(_, _)) => 300
+    else => 0
+  }
+}
+
+// What one delivered bag adds to a figure.
+pub spec fn of_bag(figure: Figure, bag: Bag) -> Int {
+  match (figure, bag.is_sorted) {
+    (:sorted_grams, true) | (:mixed_grams, false) => bag.wet + bag.dry
+    else => 0
+  }
+}
+
+// A figure for the whole ward on one day, however its lanes were divided.
+pub spec fn of_ward(figure: Figure, experiences: [Experience], rounds: [Round]) -> Int {
+  experiences.sum(experience => of_experience(figure, experience))
+    + rounds.sum(round => round.delivered.sum(bag => of_bag(figure, bag)))
+}

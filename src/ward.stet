@@ -85,6 +85,9 @@ fn pick<T: Copy>(choices: [T], edit rng: Rng) -> T { choices[rng.below(choices.s
 
 // The indexes of a lane's households, in order from its `from` corner.
 pub fn Ward.households_on(self, lane: Size) -> List<Size> {
+  claim result
+    == range_list(0, @households.size).filter(index => @households.get(index)?.lane == lane)
+
   var found = List<Size>()
   for index, household in @households {
     if household.lane == lane { found.push(index) }
