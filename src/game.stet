@@ -14,7 +14,10 @@ import ./rounds {
 }
 import ./tally { accounts_for, counts_up, Figure, of_bag, of_cart, of_experience, of_ward, Tally }
 import ./ward { Seed, Ward, WardSize }
-import ./weeks { add_up, days_per_week, enter_lanes, LaneBooks, Week, weeks_in }
+import ./weeks {
+  add_up, days_per_week, enter_lanes, is_entered, still_agrees, week_adds_up, lanes_match_carts,
+  LaneBooks, agrees, Week, weeks_in,
+}
 
 // A game can go on for 52 weeks. Its days are numbered from 1.
 pub const last_day = 364
@@ -30,6 +33,11 @@ pub type Game {
   claim @plan.lane_count == @ward.streets.lanes.size
   claim every household in @ward.households { household.lane < @plan.lane_count }
   claim @doorsteps.size == @ward.households.size and @habits.size == @ward.households.size
+  claim @plan.walks.size == @ward.size.carts
+    and every day in @books { day.size == @ward.size.carts }
+  claim every index, lanes in @lane_books {
+    7 * index < @books.size and lanes.size == @plan.lane_count
+  }
   // A bag that's waiting is at the household that filled it.
   claim every household, doorstep in @doorsteps {
     every bag in doorstep { bag.household == household }
@@ -42,6 +50,9 @@ pub type Game {
       and @lane_books == old @lane_books
   }
   claim every method { @ward == old @ward }
+  claim every method {
+    if (old self).lanes_add_up() { @lanes_add_up() }
+  }
 
 pub Game is store.Row
 pub Game is Equal
@@ -59,8 +70,15 @@ pub data Day {
 
 pub data YearIsOver {}
 
+// This is true of a game that has no lane figures yet, and every method keeps it so. It isn't a
+// claim of the type, so that reading a saved game doesn't have to add up all of its books.
+pub spec fn Game.lanes_add_up(self) -> Bool {
+  every figure: Figure { agrees(figure, @lane_books, @books) }
+}
+
 pub fn Game.new(seed: Seed, size: WardSize) -> Game {
   claim result.books.is_empty() and result.doorsteps.all(doorstep => doorstep.is_empty())
+  claim result.lanes_add_up()
 
   ward = Ward.invent(seed, size)
   var rng = random.stream(seed, 0)  // The mornings have the streams from 1 on.
@@ -93,8 +111,19 @@ pub fn Game.is_over(self) -> Bool { @days_played() >= last_day }
 
 pub fn Game.weeks(self) -> List<Week> {
   claim add_up(result, @books, @ward.size.carts)
+  claim every index, week in result { week.lanes == @lane_books.get(index) }
+  claim if @lanes_add_up() {
+    every week in result { lanes_match_carts(week) }
+  }
 
-  weeks_in(@books, @lane_books, @ward.size.carts)
+  all_weeks = weeks_in(@books, @lane_books, @ward.size.carts)
+  prove every index, week in all_weeks {
+    if @lanes_add_up() { lanes_match_carts(week) }
+  } by {
+    week_adds_up(index, week, @lane_books, @books)
+  }
+
+  all_weeks
 }
 
 pub fn Game.next_morning(self) -> Morning {
@@ -197,6 +226,11 @@ pub fn Game.play_day(edit self) -> Day {
       }
   }
 
+  claim if succeeds {
+    result.lanes is some(lanes)
+      and is_entered(old @lane_books, @lane_books, (old @books).size, lanes)
+  }
+
   if @is_over() { fail YearIsOver {} }
   morning = @next_morning()
   var doorsteps = morning.with_new_bags(@doorsteps, @habits)
@@ -228,6 +262,12 @@ pub fn Game.play_day(edit self) -> Day {
 
   lanes = lane_days(@ward, @plan, morning.conditions.absent_cart, rounds, experiences, @doorsteps)
   enter_lanes(edit @lane_books, @ward, @days_played(), lanes, experiences)
+  prove every figure: Figure {
+    if agrees(figure, old @lane_books, @books) { agrees(figure, @lane_books, @books + [tallies]) }
+  } by {
+    still_agrees(figure, old @lane_books, @lane_books, @books, tallies, lanes)
+  }
+
   @books.push(tallies)
   Day {
     number: @days_played(),

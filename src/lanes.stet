@@ -11,15 +11,15 @@ import ./ward { Ward }
 
 // Why visits were missed: the collector was absent, the shift ended first, or a visit was cut
 // short.
-pub data Missed { absent: Int = 0, not_reached: Int = 0, cart_full: Int = 0 }
+pub data Missed { absent: Size = 0, not_reached: Size = 0, cart_full: Size = 0 }
 
 // Like a cart's tally, but of one lane's households. `bags_waiting` is what's left there at the
 // end.
 pub data LaneTally {
-  collected: Int = 0,
-  out: Int = 0,
+  collected: Size = 0,
+  out: Size = 0,
   missed_because: Missed = Missed {},
-  talks: Int = 0,
+  talks: Size = 0,
   sorted_grams: Int = 0,
   mixed_grams: Int = 0,
   fees: Rupees = 0,
@@ -189,6 +189,10 @@ pub fn LaneWeek.after(self, day: LaneTally, experiences: [Experience]) -> LaneWe
 }
 
 fn LaneTally.followed_by(self, later: LaneTally) -> LaneTally {
+  claim every figure: Figure {
+    of_lane(figure, result) == of_lane(figure, self) + of_lane(figure, later)
+  }
+
   LaneTally {
     collected: @collected + later.collected,
     out: @out + later.out,

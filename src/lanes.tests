@@ -1,4 +1,4 @@
-fn served(collected: Int, out: Int, missed: Int) -> LaneWeek {
+fn served(collected: Size, out: Size, missed: Size) -> LaneWeek {
   LaneWeek { tally: LaneTally { collected, out, missed_because: Missed { absent: missed } } }
 }
 

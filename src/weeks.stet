@@ -1,7 +1,9 @@
 // Weekly reports, and the goal that a player works toward.
+part proofs/weeks
+
 import ./habits { Experience }
-import ./lanes { LaneDay, LaneWeek, start_week }
-import ./tally { is_sum_of, Tally, total }
+import ./lanes { LaneDay, LaneWeek, of_lane, start_week }
+import ./tally { Figure, is_sum_of, of_cart, Tally, total }
 import ./ward { Ward }
 
 pub const days_per_week = 7
@@ -28,9 +30,38 @@ pub spec fn add_up(weeks: [Week], books: [List<Tally>], carts: Int) -> Bool {
   }
 }
 
+spec fn of_lanes(figure: Figure, lanes: [LaneWeek]) -> Int {
+  lanes.sum(lane => of_lane(figure, lane.tally))
+}
+
+spec fn of_days(figure: Figure, days: [List<Tally>]) -> Int {
+  days.sum(day => day.sum(tally => of_cart(figure, tally)))
+}
+
+spec fn days_of(index: Size, books: [List<Tally>]) -> [List<Tally>] {
+  books[min(7 * index, books.size)..min(7 * index + 7, books.size)]
+}
+
+// In each week that has lane figures, this one adds up to the same over its lanes as over its days.
+pub spec fn agrees(figure: Figure, lane_books: LaneBooks, books: [List<Tally>]) -> Bool {
+  every index, lanes in lane_books {
+    of_lanes(figure, lanes) == of_days(figure, days_of(index, books))
+  }
+}
+
+// If the week has lane figures, they add up to the same as its carts' do.
+pub spec fn lanes_match_carts(week: Week) -> Bool {
+  if week.lanes is some(lanes) {
+    every figure: Figure {
+      of_lanes(figure, lanes) == week.carts.sum(tally => of_cart(figure, tally))
+    }
+  }
+}
+
 // `books` has a tally for each cart on each day played.
 pub fn weeks_in(books: [List<Tally>], lane_books: LaneBooks, carts: Size) -> List<Week> {
   claim add_up(result, books, carts)
+  claim every index, week in result { week.lanes == lane_books.get(index) }
 
   List.filled_by(books.size.ceil_div(days_per_week), index => {
     days = books[index * days_per_week..].first_items(days_per_week)
@@ -50,11 +81,44 @@ pub fn enter_lanes(
   lanes: [LaneDay],
   experiences: [Experience],
 ) {
+  proved require lanes.size == ward.streets.lanes.size
+  proved require every _, week in lane_books { week.size == lanes.size }
+
+  claim is_entered(old lane_books, lane_books, days_before, lanes)
+
   index = days_before / days_per_week
   if days_before % days_per_week == 0 { lane_books[index] = start_week(ward) }
   so_far = lane_books.get(index) else return
-  lane_books[index] =
-    List.filled_by(lanes.size, lane => so_far[lane].after(lanes[lane].tally, experiences))
+  week = List.filled_by(lanes.size, lane => so_far[lane].after(lanes[lane].tally, experiences))
+  prove every figure: Figure {
+    of_lanes(figure, week)
+      == of_lanes(figure, so_far) + lanes.sum(lane => of_lane(figure, lane.tally))
+  }
+
+  prove if days_before % 7 == 0 {
+    every figure: Figure { of_lanes(figure, so_far) == 0 }
+  }
+
+  lane_books[index] = week
+}
+
+// A week has lane figures from its first day on, and each day adds its own to just that week's.
+pub spec fn is_entered(
+  before: LaneBooks,
+  after: LaneBooks,
+  days_before: Size,
+  lanes: [LaneDay],
+) -> Bool {
+  index = days_before / 7
+  after.has(index) == (days_before % 7 == 0 or before.has(index))
+    and every other: Size { other == index or after.get(other) == before.get(other) }
+    and if after.get(index) is some(week) {
+      week.size == lanes.size and every figure: Figure {
+        of_lanes(figure, week)
+          == lanes.sum(lane => of_lane(figure, lane.tally))
+            + if days_before % 7 == 0 { 0 } else { of_lanes(figure, before[index]) }
+      }
+    }
 }
 
 // The indexes of the neglected lanes, or none if the week has no lane figures.
