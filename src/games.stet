@@ -5,7 +5,7 @@ import server/private_rows { Private }
 import server/verbs { Verbs }
 import ./access
 import ./game { Game }
-import ./lanes { goal_lane_served_percent }
+import ./lanes { goal_lane_served_percent, is_looked_after }
 import ./state { database }
 import ./views { MorningView }
 import ./ward { Seed, WardSize }
@@ -40,6 +40,14 @@ data GoalView {
 GoalView is Json { writes_null = true }
 
 fn game_view(id: Str, game: Game) -> GameView {
+  // A game is never shown as won in a week that neglected a lane.
+  claim if result.goal.met_in_week is some(week) {
+    week >= 1
+      and if game.lane_books.get(week - 1) is some(lanes) {
+        every lane in lanes { is_looked_after(lane) }
+      }
+  }
+
   morning = game.next_morning()
   GameView {
     id,

@@ -166,7 +166,15 @@ pub data LaneWeek {
   never_due: List<Size> = [],  // those that have been away on every day
 }
 
+// Nobody is left out, and at least 7 in 10 of the visits that were due, if any, were collections.
+pub spec fn is_looked_after(lane: LaneWeek) -> Bool {
+  due = lane.tally.collected + lane.tally.out + of_lane(:missed, lane.tally)
+  lane.left_out.size == 0 and 10 * lane.tally.collected >= 7 * due
+}
+
 pub fn LaneWeek.is_neglected(self) -> Bool {
+  claim result == not is_looked_after(self)
+
   not @left_out.is_empty()
     or (@tally.served_percent() is some(served) and served < goal_lane_served_percent)
 }

@@ -9,7 +9,7 @@ import ./morning { Conditions, Weather }
 import ./rounds { Outcome, Round }
 import ./streets { Place, Streets }
 import ./tally { Rupees, Tally }
-import ./weeks { Week }
+import ./weeks { leaves_no_lane_behind, Week }
 
 pub type Kilograms = Decimal(3)
 pub type Hours = Decimal(2)
@@ -133,6 +133,11 @@ pub fn week_reports(streets: Streets, weeks: [Week]) -> List<WeekReport> {
       and shows(report.total, weeks[index].carts)
       and report.carts.size == weeks[index].carts.size
       and every cart, tally in weeks[index].carts { shows(report.carts[cart], [tally]) }
+  }
+
+  // No report says that the goal was met in a week that neglected a lane.
+  claim every index, report in result {
+    if report.meets_goal { leaves_no_lane_behind(weeks[index]) }
   }
 
   List.filled_by(weeks.size, index => WeekReport {

@@ -2,7 +2,7 @@
 part proofs/weeks
 
 import ./habits { Experience }
-import ./lanes { LaneDay, LaneWeek, of_lane, start_week }
+import ./lanes { is_looked_after, LaneDay, LaneWeek, of_lane, start_week }
 import ./tally { Figure, is_sum_of, of_cart, Tally, total }
 import ./ward { Ward }
 
@@ -123,12 +123,27 @@ pub spec fn is_entered(
 
 // The indexes of the neglected lanes, or none if the week has no lane figures.
 pub fn Week.neglected_lanes(self) -> List<Size>? {
+  claim (result is none) == (@lanes is none)
+  claim if result is some(neglected) and @lanes is some(lanes) {
+    every lane: Size {
+      neglected.has(lane) == (lane < lanes.size and not is_looked_after(lanes[lane]))
+    }
+  }
+
   lanes = try @lanes
   List.filled_by(lanes.size, lane => Size(lane)).filter(lane => lanes[lane].is_neglected())
 }
 
+pub spec fn leaves_no_lane_behind(week: Week) -> Bool {
+  if week.lanes is some(lanes) {
+    every lane in lanes { is_looked_after(lane) }
+  }
+}
+
 // A week that has no lane figures is judged without them, so that nobody loses a win.
 pub fn Week.meets_goal(self) -> Bool {
+  claim if result { leaves_no_lane_behind(self) }
+
   whole_ward = total(@carts)
   @days == days_per_week
     and whole_ward.sorted_percent() is some(sorted)
