@@ -35,10 +35,6 @@ proof fn walks_cover_the_ward(figure: Figure, plan: Plan, ward: Ward, experience
   ) == experiences.sum(experience => of_experience(figure, experience))
 
   indexes = range_list(0, experiences.size)
-  prove every walk in plan.walks {
-    along(walk, ward, experiences).sum(experience => of_experience(figure, experience))
-      == indexes.sum(index => share(figure, walk, ward, experiences, index))
-  }
 
   prove every index in indexes {
     plan.walks.sum(walk => share(figure, walk, ward, experiences, index))
@@ -105,9 +101,6 @@ proof fn came_from_a_doorstep(bag: Bag, before: [List<Bag>], after: [List<Bag>],
   claim if bag.household >= before.size {
     every round in rounds { not round.delivered.has(bag) }
   }
-
-  prove if bag.household >= before.size { waiting(bag, before) == 0 }
-  prove waiting(bag, after) >= 0
 }
 
 proof fn fees_add_up(experiences: [Experience], rounds: [Round], tallies: [Tally]) {
@@ -115,6 +108,4 @@ proof fn fees_add_up(experiences: [Experience], rounds: [Round], tallies: [Tally
 
   claim tallies.sum(tally => tally.fees.units)
     == 300 * experiences.count(experience => experience is :collected(_, _))
-
-  prove every round in rounds { round.delivered.sum(bag => of_bag(:fees, bag)) == 0 }
 }

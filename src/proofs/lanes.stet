@@ -130,9 +130,4 @@ proof fn lanes_add_up(
       from_lane(lane, ward, bags),
     )
   }
-
-  prove lanes.sum(lane => of_lane(figure, lane.tally)) == range_list(0, lanes.size).sum(
-    lane => on_lane(lane, ward, experiences).sum(experience => of_experience(figure, experience))
-      + from_lane(lane, ward, bags).sum(bag => of_bag(figure, bag))
-  )
 }

@@ -31,7 +31,7 @@ pub proof fn still_agrees(
 proof fn total_adds_up(figure: Figure, whole: Tally, parts: [Tally]) {
   require is_sum_of(whole, parts)
 
-  claim of_cart(figure, whole) == parts.sum(part => of_cart(figure, part)) by { cases figure }
+  claim of_cart(figure, whole) == parts.sum(part => of_cart(figure, part))
 }
 
 // Adding a figure day by day gives the same as adding it cart by cart.
@@ -71,7 +71,6 @@ pub proof fn week_adds_up(index: Size, week: Week, lane_books: LaneBooks, books:
     prove every figure: Figure {
       of_lanes(figure, lanes) == week.carts.sum(tally => of_cart(figure, tally))
     } by {
-      prove agrees(figure, lane_books, books)
       days_match_carts(figure, days_of(index, books), week.carts)
     }
   }
