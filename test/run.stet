@@ -11,6 +11,8 @@ data Game is Json { id: Text, days_played: Int }
 data Games is Json { games: List<Game> }
 data Plan is Json { walks: List<List<Text>>, talks: List<Int> }
 data Household is Json { number: Int, bags_waiting: Int }
+data Lane is Json { bags_waiting: Int }
+data Lanes is Json { lanes: List<Lane> }
 data Households is Json { households: List<Household> }
 
 // Starts the server, and waits until it says that it's ready.
@@ -77,6 +79,11 @@ fn main() {
   id = play_worst_year(api)
   households = api.get_json<Households>("/games/{id}/households")
   if households.households.sum(each => each.bags_waiting) < 100_000 { panic("no bags piled up") }
+  lanes = api.get_json<Lanes>("/games/{id}/lanes").lanes
+  if lanes.sum(each => each.bags_waiting) != households.households.sum(each => each.bags_waiting) {
+    panic("the lanes don't show the bags that piled up")
+  }
+
   first_log = api.get("/games/{id}/log?day=1").body
 
   // The game and its days are really on the disk.
