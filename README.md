@@ -4,8 +4,12 @@ A game for new coordinators at a waste collectors' cooperative, as an HTTP servi
 invented ward's lanes among the pushcarts, plan each walk and choose where to stop and talk.
 Households that can depend on the cart slowly learn to sort their waste.
 
-**The goal** is one whole week in which 70% of the collected waste comes sorted and 90% of the
-visits that were due end in a collection. Get there in as few weeks as you can. Seven is good.
+**The goal** is one whole week in which 70% of the collected waste comes sorted, 90% of the visits
+that were due end in a collection, and no lane is neglected. Get there in as few weeks as you can.
+Seven is good.
+
+A lane is **neglected** in a week if under 70% of its own due visits end in a collection, or if any of
+its households is left out: due a visit, and not collected from once.
 
 ## Running it
 
@@ -14,8 +18,15 @@ visits that were due end in a collection. Get there in as few weeks as you can. 
 
 It listens on 127.0.0.1:8080 and keeps its data in data/. HOST, PORT and DATA change those.
 
-A year in a large ward takes about 14 MB of disk and 2 MB of memory, or 9 MB of memory if most of its
-bags are never collected. Each player may keep 20 games, and anyone who can reach it may sign up.
+The server is meant for the cooperative's own network, so don't open it to strangers. Anyone who can
+reach it may sign up and keep 20 games, and nothing limits the number of players or how often they
+write. A year in a large ward takes about 19 MB of disk and 3 MB of memory, or 10 MB of memory if most
+of its bags are never collected.
+
+**Games saved before lanes had figures** play on, but their earlier days' logs have `"lanes": null`. A
+week that holds such a day is judged by the 70% and the 90% alone, so nobody loses a win. Its
+`neglected_lanes` is null, and asking for its lanes gets 409 `no_lane_figures`. Later weeks have the
+whole goal. The earlier version can't read what this one saves, so keep a backup if you may go back.
 
 ## Playing
 
@@ -51,11 +62,38 @@ the shortest way between lanes. `talks` lists households by number. A plan stand
 | `GET /games/:id/preview` | The log that the next day would have. It saves nothing |
 | `POST /games/:id/days` | Plays a day |
 | `POST /games/:id/weeks` | Plays the rest of the week |
-| `GET /games/:id/log?day=3` | Every knock and unloading trip of a day, by default the latest |
-| `GET /games/:id/weeks` | Weekly fees, recycling income, hours spent separating and more, for the ward and for each cart |
+| `GET /games/:id/log?day=3` | Every knock, unloading trip and lane of a day, by default the latest |
+| `GET /games/:id/weeks` | Weekly fees, recycling income, hours spent separating and more, for the ward and for each cart, and the neglected lanes |
+| `GET /games/:id/lanes?week=2` | Each lane's figures for a week, by default the latest, and who was left out |
 | `GET /games/:id/households` | Each household's trust, sorting, waiting bags and last seven days |
 
 Send an `idempotency-key` header when you play, and a retry within a day won't play a second time.
+
+### Finding a neglected lane
+
+The report of the first week above names five:
+
+    "neglected_lanes": ["B1-B2", "A2-B2", "A2-A3", "D2-D3", "B3-C3"]
+
+Ask for that week's lanes, and look for those with `"is_neglected": true`. You can do that during a
+week too, and they're then judged on the days so far.
+
+    api "/games/$ID/lanes?week=1"
+
+    {"name": "B1-B2", "collected": 6, "out": 23, "missed": 5,
+     "missed_because": {"absent": 5, "not_reached": 0, "cart_full": 0}, "served_percent": 17, …,
+     "bags_waiting": 27, "left_out": [15, 16, 17, 18], "is_neglected": true}
+
+| If it has many | Then | Try |
+|-|-|-|
+| `out` | The cart comes when nobody is in | Moving the lane earlier or later in its walk |
+| `absent` | Its cart's collector was absent | Giving it to another cart on such a morning |
+| `not_reached` | The shift ends before the cart gets there | Fewer lanes or talks for that cart |
+| `cart_full` | The cart filled up at a door, too late to unload and return | The same |
+
+Here it's `out`. The `lanes` of `/log?day=1` show that cart 1 knocked on B1-B2 from 07:15 to 07:19,
+and `/ward` shows that households 15 to 18 are only in from 08:30. So move the lane later in the walk,
+and check its knocks in the `lanes` of `/preview` before you play.
 
 ## How the ward works
 
@@ -107,12 +145,24 @@ These are proved of plans and reports:
   fees, recycling income and hours spent separating are those sums, for each cart and for the ward,
   with the hours rounded. Showing its other figures, and writing it as JSON, are only tested.
 
+These are proved of lanes:
+- A newly played day has figures for every lane, and a week has them from its first day on.
+- The lanes' collected, out and missed visits, talks, weights and fees add up to exactly the ward's
+  totals for the day. They do for each week of a new game too, and playing or replanning any game
+  keeps that so. The other figures of a lane, which lane each belongs to, and showing them are only
+  tested.
+- A lane is neglected just when it's served under 70% or has someone left out. If a week has lane
+  figures and one is neglected, its report doesn't meet the goal, and the game isn't shown as won in
+  it. Finding who was left out, and that a good enough week does meet the goal, are only tested.
+
 These are proved for every route, and for any that's added. They trust sign-in and the store.
 - A saved game or day can only be read or changed for its own player.
-- A day's record is never rewritten, or removed while its game is there.
+- A day's record, which holds its lanes' figures, is never rewritten, or removed while its game is
+  there.
 - No one change deletes more than one game.
-- A game is first saved with no days played. From then on it keeps its ward and all that's in its
-  books, and its habits and bags stay as they are unless it gains a day.
+- A game is first saved with no days played. From then on it keeps its ward, all that's in its
+  books and its finished weeks' lanes. Its habits, its bags and the current week's lanes stay as they
+  are unless it gains a day.
 - When it gains days, it becomes just what playing them makes of the game that was saved before, and
   each is saved with its own record. So no route can put an older or a fresh game in its place.
 
@@ -121,7 +171,9 @@ checked on every change but not proved: only a saved game's days have records, a
 most 20 games.
 
 The rest is only tested. A separate inspection of random plans checks the order and time of every
-knock and trip. Other tests cover what each reply shows, the goal, the mornings' weather and waste,
-that a valid request is accepted, that a stranger can't tell what you've played, that a deleted
-account's games are erased, simultaneous requests, crashes and disk faults. On the built server, they
-play a year of the worst plan, and delete an account of 20 large, finished games within 256 MB.
+knock and trip, and works out each lane's days and weeks door by door. Other tests cover what each
+reply shows, the goal, the mornings' weather and waste, that a valid request is accepted, that a
+stranger can't tell what you've played, that a deleted account's games are erased, simultaneous
+requests, crashes and disk faults. On the built server, they play a year of the worst plan, play on
+from a game that was saved before lanes had figures, and delete an account of 20 large, finished games
+within 256 MB.
