@@ -1,14 +1,16 @@
 # Notes
 
 ## Open questions
-None.
+- What should happen when `cover` has a lane taken on twice, by two carts or twice by one? The ticket
+  doesn't say. Walking it twice would break rules 5 and 10, so such a plan gets 400 `lane_repeated`.
+  The other choice is to accept it, and give the lane to whichever cart is listed first.
 
 ## Rules that must always hold
 1. A cart never carries more than it holds.
 2. A trip to unload takes its full walking time, there and back.
 3. Every bag is collected or remains at its household.
 4. A household's habits change only through the visits and missed visits that it experienced.
-5. A plan gives every lane to exactly one cart.
+5. A plan gives every lane to exactly one cart, on every morning, whoever is absent.
 6. A weekly report adds up what happened on its days, and nothing else.
 7. Nobody else can see or change my game, and a day that I've played is never lost or rewritten.
 8. A saved game only goes forward: its habits, bags and books change only by playing days.
@@ -17,6 +19,9 @@ None.
     fees sum to exactly its totals.
 11. No week that has lane figures meets the goal while a lane is neglected in it.
 12. A played day's lane figures never change, whatever is planned or played later.
+13. Cover changes nothing on a morning when no collector is absent, and a plan without cover is
+    played by its walks alone.
+14. Playing never changes the standing plan.
 
 ## Other rules that a player would notice
 - A game has one player. A class can start from one seed, and then everyone gets the same ward and the
@@ -36,8 +41,12 @@ None.
   halfway to that of the knock.
 - A talk happens on every day that it's in the plan, but only after a collection. A household that's
   listed twice gets one.
-- An absent collector's lanes are missed unless the player gives them to other carts. Playing a whole
-  week doesn't stop to ask.
+- An absent collector's lanes are missed unless they're in another cart's cover. Playing a whole week
+  doesn't stop to ask.
+- A covered lane belongs to the cart that took it on for that day, even if the shift ends first. It
+  counts in that cart's figures, and none of its missed visits are `absent`.
+- A cart's cover may list lanes of its own walk. They're kept as sent and always passed over, so they
+  don't count as taken on twice.
 - About one day in 6 is rainy, one in 25 has a collector absent, and one in 20 is a festival, with half
   as much waste again. A household is away about one day in 30.
 - A preview is exact, and so gives away who will be home.
