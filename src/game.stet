@@ -94,15 +94,21 @@ pub fn Game.new(seed: Seed, size: WardSize) -> Game {
 }
 
 // The plan stands, day after day, until it's replaced.
-pub fn Game.replan(edit self, take walks: List<List<Leg>>, talks: [Size]) {
-  claim succeeds == is_workable(@ward, old walks, talks)
+pub fn Game.replan(
+  edit self,
+  take walks: List<List<Leg>>,
+  talks: [Size],
+  take cover: List<List<Leg>>? = none,
+) {
+  claim succeeds == is_workable(@ward, old walks, talks, old cover)
   claim if fails { identical(self, old self) }
   claim if succeeds {
     @plan.walks == old walks
+      and @plan.cover == (old cover else [])
       and every household: Size { @plan.talks.has(household) == talks.has(household) }
   }
 
-  @plan = Plan(@ward, walks, talks)
+  @plan = Plan(@ward, walks, talks, cover)
 }
 
 pub fn Game.days_played(self) -> Size { @books.size }

@@ -124,7 +124,11 @@ test "when two requests delete the same game, only one succeeds" with scenarios 
   })
 }
 
-data SentPlan is json.Json { walks: List<List<Text>>, talks: List<Int> }
+data SentPlan is json.Json {
+  walks: List<List<Text>>,
+  talks: List<Int>,
+  cover: List<List<Text>>? = none,
+}
 
 fn plan_of(player: TestClient, game: Str) -> SentPlan {
   json.try_decode<SentPlan>(player.get("{game}/plan").body) else panic("that's not a plan")
@@ -195,7 +199,8 @@ test "a refused plan says which lane or number is wrong" with scenarios {
     }
 
     last_household = SentPlan { walks: [first, second], talks: [130] }
-    expect ann.put("{game}/plan", json.encode(last_household)).body == json.encode(last_household)
+    expect ann.put("{game}/plan", json.encode(last_household)).body
+      == json.encode(SentPlan { ..last_household, cover: [[], []] })
   })
 }
 
@@ -572,6 +577,64 @@ test "a plan that neglects no lane meets the goal in the same ward" with scenari
   })
 }
 
+const usual_cover: List<List<Text>> = [["C1-D1", "D3-D2"], ["B3-A3", "A2-B2", "B2-B1"]]
+
+// Sends the standing plan back with this cover, or with no `cover` at all.
+fn set_cover(player: TestClient, game: Str, cover: List<List<Text>>?) -> Reply {
+  player.put("{game}/plan", json.encode(SentPlan { ..plan_of(player, game), cover }))
+}
+
+// The JSON of some of the fields under a path, with spaces between.
+fn fields_at(reply: Reply, path: Str, fields: Str) -> Text {
+  fields.words().map(field => reply.json_at("{path}.{field}")).join(" ")
+}
+
+test "cover is saved as it was sent, until a plan is sent without it" with scenarios {
+  with_server(() => {
+    ann = sign_up("ann")
+    game = new_game(ann, ward_2)
+    expect ann.get("{game}/plan").json_at("cover") == "[[],[]]"
+    map = ann.get("{game}/map").body
+    covered = set_cover(ann, game, usual_cover)
+    expect covered.status() == 200 and covered.json_at("cover") == json.encode(usual_cover)
+    expect ann.get("{game}/map").body == map
+
+    kill()
+    start([])
+    expect ann.get("{game}/plan").body == covered.body
+    expect set_cover(ann, game, none).json_at("cover") == "[[],[]]"
+    expect ann.get("{game}/plan").json_at("cover") == "[[],[]]"
+    _ = ann.post("{game}/days", "")
+    expect fields_at(ann.post("{game}/days", ""), "total", "collected out missed") == "52 11 51"
+  })
+}
+
+test "cover that can't be worked is refused, and the standing plan stays" with scenarios {
+  with_server(() => {
+    ann = sign_up("ann")
+    game = new_game(ann, ward_2)
+    standing = set_cover(ann, game, usual_cover)
+    one_each = "Give each of the 2 carts a list in the cover, even an empty one."
+    cases: List<(List<List<Text>>, Text, Text)> = [
+      ([["A1-D3"], []], "no_such_lane", "Lane 1 of cover 1 isn't in this ward."),
+      ([], "wrong_number_of_covers", one_each),
+      ([[]], "wrong_number_of_covers", one_each),
+      ([[], [], []], "wrong_number_of_covers", one_each),
+      ([["C1-D1", "D1-C1"], []], "lane_repeated", "C1-D1 is covered twice."),
+    ]
+
+    for (cover, code, message) in cases {
+      refused = set_cover(ann, game, cover)
+      expect refused.status() == 400 and refused.text_at("error") == code
+      expect refused.text_at("message") == message
+    }
+
+    null_cover = standing.body.replace(json.encode(usual_cover), "null")
+    expect ann.put("{game}/plan", null_cover).status() == 400
+    expect ann.get("{game}/plan").body == standing.body
+  })
+}
+
 test "a household shows its habit, and the days that shaped it" with scenarios {
   with_server(() => {
     ann = sign_up("ann")
@@ -673,7 +736,9 @@ test "each game shows its own days, among its player's others and a stranger's" 
 fn set_up_customer(name: Str) -> Customer {
   (player, spare) = (sign_up(name), log_in(name))
   game = new_game(player)
-  _ = player.put("{game}/plan", json.encode(SentPlan { ..plan_of(player, game), talks: [1, 2] }))
+  walks = plan_of(player, game).walks
+  plan = SentPlan { walks, talks: [1, 2], cover: walks.reversed() }
+  _ = player.put("{game}/plan", json.encode(plan))
   _ = player.post("{game}/days", "")
   Customer { people: [player], leavers: [(spare, spare.new_request("POST", "/logout", ""))] }
 }

@@ -1,4 +1,5 @@
-// Which cart walks which lanes, in what order, and where its collector stops to talk.
+// Which cart walks which lanes, in what order, where its collector stops to talk, and who covers
+// for one who's absent.
 import server/store
 import ./streets { Streets }
 import ./ward { Ward }
@@ -29,12 +30,22 @@ fn every_leg(streets: Streets) -> List<Leg> {
 
 pub type Plan {
   pub readonly lane_count: Size,
-  pub readonly walks: List<List<Leg>>,  // one for each cart
-  pub readonly talks: List<Size>,       // households, in order of their indexes
+  pub readonly walks: List<List<Leg>>,       // one for each cart
+  pub readonly talks: List<Size>,            // households, in order of their indexes
+  pub readonly cover: List<List<Leg>> = [],  // one for each cart, unless the plan came without any
 }
   // Every lane is given to exactly one cart, once.
   claim every lane in 0..@lane_count {
     @walks.sum(walk => walk.count(leg => leg.lane == lane)) == 1
+  }
+  claim @cover.is_empty() or @cover.size == @walks.size
+  // A lane is in the other carts' cover at most once. Its own cart's cover doesn't count.
+  // allow(slow-guard): it's one pass over the cover for each of the ward's few dozen lanes
+  claim every cart, own in @cover {
+    every walked in @walks[cart] {
+      @cover.sum(legs => legs.count(leg => leg.lane == walked.lane))
+        <= 1 + own.count(leg => leg.lane == walked.lane)
+    }
   }
 
 pub Plan is store.Row
@@ -46,9 +57,17 @@ pub type PlanError =
   | lane_left_out(Size)
   | lane_repeated(Size)
   | no_such_household
+  | wrong_number_of_covers
+  | lane_covered_twice(Size)
 
-pub fn Plan.new(ward: Ward, take walks: List<List<Leg>>, talks: [Size]) -> Plan {
-  claim succeeds == is_workable(ward, old walks, talks)
+pub fn Plan.new(
+  ward: Ward,
+  take walks: List<List<Leg>>,
+  talks: [Size],
+  take cover: List<List<Leg>>? = none,
+) -> Plan {
+  claim succeeds == is_workable(ward, old walks, talks, old cover)
+  claim if succeeds { result.cover == (old cover else []) }
   claim if succeeds {
     result.walks == old walks and result.lane_count == ward.streets.lanes.size
   }
@@ -67,14 +86,40 @@ pub fn Plan.new(ward: Ward, take walks: List<List<Leg>>, talks: [Size]) -> Plan 
     if times > 1 { fail PlanError.lane_repeated(lane) }
   }
 
-  Plan { lane_count, walks, talks: Set.of(talks).keys().sorted() }
+  if cover is some(lists) { check_cover(lane_count, walks, lists) }
+  Plan { lane_count, walks, talks: Set.of(talks).keys().sorted(), cover: cover else [] }
+}
+
+fn check_cover(lane_count: Size, walks: [List<Leg>], cover: [List<Leg>]) {
+  claim succeeds == is_workable_cover(lane_count, walks, cover)
+
+  if cover.size != walks.size { fail PlanError.wrong_number_of_covers }
+  if cover.any(legs => legs.any(leg => leg.lane >= lane_count)) { fail PlanError.no_such_lane }
+  for cart, own in cover {
+    for walked in walks[cart] {
+      times = cover.sum(legs => legs.count(leg => leg.lane == walked.lane))
+      if times > 1 + own.count(leg => leg.lane == walked.lane) {
+        fail PlanError.lane_covered_twice(walked.lane)
+      }
+    }
+  }
+}
+
+// The lanes that a cart takes on when their own collector is absent.
+pub fn Plan.cover_of(self, cart: Size) -> [Leg] {
+  if @cover.is_empty() { [] } else { @cover[cart] }
 }
 
 pub fn Plan.cart_of(self, lane: Size) -> Size {
   @walks.find_where(walk => walk.any(leg => leg.lane == lane)) else panic("every lane has a cart")
 }
 
-pub spec fn is_workable(ward: Ward, walks: [List<Leg>], talks: [Size]) -> Bool {
+pub spec fn is_workable(
+  ward: Ward,
+  walks: [List<Leg>],
+  talks: [Size],
+  cover: List<List<Leg>>?,
+) -> Bool {
   walks.size == ward.size.carts
     and every walk in walks {
       every leg in walk { leg.lane < ward.streets.lanes.size }
@@ -82,6 +127,21 @@ pub spec fn is_workable(ward: Ward, walks: [List<Leg>], talks: [Size]) -> Bool {
     and every household in talks { household < ward.households.size }
     and every lane in 0..ward.streets.lanes.size {
       walks.sum(walk => walk.count(leg => leg.lane == lane)) == 1
+    }
+    and if cover is some(lists) { is_workable_cover(ward.streets.lanes.size, walks, lists) }
+}
+
+// Each cart has a list of real lanes, and no absence would have a lane taken on twice.
+spec fn is_workable_cover(lane_count: Int, walks: [List<Leg>], cover: [List<Leg>]) -> Bool {
+  cover.size == walks.size
+    and every legs in cover {
+      every leg in legs { leg.lane < lane_count }
+    }
+    and every absent, own in cover {
+      every walked in walks[absent] {
+        cover.sum(legs => legs.count(leg => leg.lane == walked.lane))
+          <= 1 + own.count(leg => leg.lane == walked.lane)
+      }
     }
 }
 

@@ -20,6 +20,25 @@ test "a plan has at most one talk with each household" {
   expect Plan(sample, [all_lanes(), []], [sample.households.size]) fails :no_such_household
 }
 
+test "cover has a list of real lanes for each cart" {
+  (walks, last) = ([all_lanes(), []], Leg { lane: all_lanes().size - 1, is_backward: true })
+  expect Plan(sample, copy walks, []).cover_of(each(0, 1)).is_empty()
+  expect Plan(sample, copy walks, [], [[], [last]]).cover_of(1) == [last]
+  expect Plan(sample, copy walks, [], List.filled(each(0, 1, 3), [])) fails :wrong_number_of_covers
+  expect Plan(sample, copy walks, [], [[], [Leg { lane: last.lane + 1 }]]) fails :no_such_lane
+}
+
+test "no lane can be taken on twice, but a cart may list its own" {
+  ward = Ward.invent(7, :medium)
+  walks = Plan.inherited(ward).walks
+  leg = walks[1][0]
+  back = Leg { ..leg, is_backward: not leg.is_backward }
+  expect Plan(ward, walks, [], [[leg], [], [back]]) fails PlanError.lane_covered_twice(leg.lane)
+  expect Plan(ward, walks, [], [[leg, back], [], []]) fails PlanError.lane_covered_twice(leg.lane)
+  expect Plan(ward, walks, [], [[leg], [leg], [leg]]) fails PlanError.lane_covered_twice(leg.lane)
+  expect Plan(ward, walks, [], [[leg], [leg, back], []]).cover == [[leg], [leg, back], []]
+}
+
 test "a lane is named by its corners, in the order that they're passed" {
   legs = legs_by_name(sample.streets)
   for lane in 0..sample.streets.lanes.size {

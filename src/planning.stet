@@ -75,13 +75,17 @@ fn show_map(caller: SignedIn<Text>, request: Request, id: Str) -> Response {
 
 type Number = Size where it >= 1
 
-// A player can edit what they get, and send it back.
-data PlanView is Json { walks: List<List<Text>>, talks: List<Number> = [] }
+// A player can edit what they get, and send it back. `cover` is only none in a request.
+data PlanView { walks: List<List<Text>>, talks: List<Number> = [], cover: List<List<Text>>? }
+PlanView is Json { null_is_none = false }
 
 fn plan_view(game: Game) -> PlanView {
   PlanView {
     walks: game.plan.walks.map(walk => walk.map(leg => leg.name(game.ward.streets))),
     talks: game.plan.talks.map(household => Number(household + 1)),
+    cover: List.filled_by(game.plan.walks.size, cart => {
+      game.plan.cover_of(cart).map(leg => leg.name(game.ward.streets))
+    }),
   }
 }
 
@@ -93,8 +97,9 @@ fn set_plan(caller: SignedIn<Text>, request: Request, id: Str, wanted: PlanView)
   database.write(request, caller, (state, tx) => {
     viewer = access.writer_for(tx)
     var game = access.game(state, viewer, id)
-    walks = read_walks(game.ward, wanted.walks)
-    game.replan(walks, wanted.talks.map(number => Size(number - 1))) catch e {
+    walks = read_legs(game.ward, wanted.walks, "walk")
+    cover = wanted.cover.map(named => read_legs(game.ward, named, "cover"))
+    game.replan(walks, wanted.talks.map(number => Size(number - 1)), cover) catch e {
       return refusal(game.ward, e)
     }
 
@@ -103,11 +108,11 @@ fn set_plan(caller: SignedIn<Text>, request: Request, id: Str, wanted: PlanView)
   })
 }
 
-fn read_walks(ward: Ward, named: [List<Text>]) -> List<List<Leg>> {
+fn read_legs(ward: Ward, named: [List<Text>], list_name: Literal) -> List<List<Leg>> {
   legs = legs_by_name(ward.streets)
   List.filled_by(named.size, cart => List.filled_by(named[cart].size, at => {
     legs.get(named[cart][at]) else fail error.bad_request(
-      "Lane {at + 1} of walk {cart + 1} isn't in this ward.",
+      "Lane {at + 1} of {list_name} {cart + 1} isn't in this ward.",
       code: "no_such_lane",
     )
   }))
@@ -127,6 +132,12 @@ fn refusal(ward: Ward, problem: PlanError) -> Response {
     :lane_repeated(lane) => ("lane_repeated", "{ward.streets.lane_name(lane)} is planned twice.")
     :no_such_household =>
       ("no_such_household", "The households are numbered from 1 to {ward.households.size}.")
+    :wrong_number_of_covers => (
+      "wrong_number_of_covers",
+      "Give each of the {ward.size.carts} carts a list in the cover, even an empty one.",
+    )
+    :lane_covered_twice(lane) =>
+      ("lane_repeated", "{ward.streets.lane_name(lane)} is covered twice.")
   }
 
   http.json(400, json.encode(Refusal { error: code, message }))
