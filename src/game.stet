@@ -206,13 +206,20 @@ pub fn Game.play_day(edit self) -> Day {
   // The books gain just this day's tallies, and the earlier ones are left alone.
   claim if succeeds { @books == old @books + [result.tallies] }
 
-  // Each cart's tally comes from its own round, and from the households on its own lanes.
+  // Each cart's tally comes from its own round, and from the households on its lanes that day.
   claim if succeeds {
     result.tallies.size == @plan.walks.size
       and result.rounds.size == @plan.walks.size
       and every cart, tally in result.tallies {
         accounts_for(tally, result.rounds[cart])
-          and counts_up(tally, along(@plan.walks[cart], @ward, result.experiences))
+          and counts_up(
+            tally,
+            along(
+              @plan.on_morning(result.conditions.absent_cart).walks[cart],
+              @ward,
+              result.experiences,
+            ),
+          )
       }
   }
 
@@ -239,9 +246,10 @@ pub fn Game.play_day(edit self) -> Day {
 
   if @is_over() { fail YearIsOver {} }
   morning = @next_morning()
+  plan = @plan.on_morning(morning.conditions.absent_cart)
   var doorsteps = morning.with_new_bags(@doorsteps, @habits)
   spec at_dawn = doorsteps
-  rounds = make_rounds(@ward, @plan, morning, edit doorsteps)
+  rounds = make_rounds(@ward, plan, morning, edit doorsteps)
   prove every bag: Bag {
     if bag.household >= @ward.households.size {
       every round in rounds { not round.delivered.has(bag) }
@@ -256,17 +264,17 @@ pub fn Game.play_day(edit self) -> Day {
   @doorsteps = doorsteps
   tallies = List.filled_by(
     rounds.size,
-    cart => Tally.of(rounds[cart], experiences_along(@plan.walks[cart], @ward, experiences)),
+    cart => Tally.of(rounds[cart], experiences_along(plan.walks[cart], @ward, experiences)),
   )
   prove every figure: Figure {
     tallies.sum(tally => of_cart(figure, tally)) == of_ward(figure, experiences, rounds)
   } by {
-    carts_add_up(figure, @plan, @ward, experiences, rounds, tallies)
+    carts_add_up(figure, plan, @ward, experiences, rounds, tallies)
   }
 
   proof fees_add_up(experiences, rounds, tallies)
 
-  lanes = lane_days(@ward, @plan, morning.conditions.absent_cart, rounds, experiences, @doorsteps)
+  lanes = lane_days(@ward, plan, morning.conditions.absent_cart, rounds, experiences, @doorsteps)
   enter_lanes(edit @lane_books, @ward, @days_played(), lanes, experiences)
   prove every figure: Figure {
     if agrees(figure, old @lane_books, @books) { agrees(figure, @lane_books, @books + [tallies]) }

@@ -49,7 +49,7 @@ pub fn LaneTally.sorted_percent(self) -> Int? {
 
 pub fn LaneTally.served_percent(self) -> Int? { percent(@collected, @collected + @out + @missed()) }
 
-// `cart` is the one that the plan gave the lane to, whether or not it came.
+// `cart` is the one that had the lane that day, in its walk or as cover, whether or not it came.
 pub data LaneDay { cart: Size, first_knock: Seconds?, last_knock: Seconds?, tally: LaneTally }
 
 // Sorts a day out by lane. `doorsteps` are as the rounds left them.

@@ -635,6 +635,93 @@ test "cover that can't be worked is refused, and the standing plan stays" with s
   })
 }
 
+test "cover waits for an absence, and then the preview and the log show it" with scenarios {
+  with_server(() => {
+    ann = sign_up("ann")
+    (game, uncovered) = (new_game(ann, ward_2), new_game(ann, ward_2))
+    _ = set_cover(ann, game, usual_cover)
+    for path in [game, uncovered] { _ = ann.post("{path}/days", "") }
+    expect ann.get("{game}/log").body == ann.get("{uncovered}/log").body
+
+    preview = ann.get("{game}/preview")
+    _ = ann.post("{game}/days", "")
+    log = ann.get("{game}/log?day=2")
+    expect log.body == preview.body
+    expect fields_at(log, "total", "collected out missed fees") == "70 11 33 210.00"
+    expect fields_at(log, "carts.1", "figures.collected figures.missed back_at") == `70 0 "10:07"`
+    expect fields_at(log, "carts.0", "visits figures.missed") == "[] 33"
+    expect on_lane(log, "A3-B3", "cart first_knock last_knock collected") == `2 "08:56" "09:03" 7`
+    knocked = List.filled_by(log.int_at("carts.1.visits.size"), visit => {
+      log.int_at("carts.1.visits.{visit}.household")
+    })
+
+    expect knocked.filter(number => 94 <= number <= 100) == [100, 99, 98, 97, 96, 95, 94]
+    expect on_lane(log, "A1-B1", "cart first_knock last_knock missed missed_because.absent")
+      == "1 null null 8 8"
+  })
+}
+
+test "a week that's played at once covers each absence, and leaves the plan alone" with scenarios {
+  with_server(() => {
+    ann = sign_up("ann")
+    game = new_game(ann, ward_2)
+    standing = set_cover(ann, game, usual_cover)
+    report = ann.post("{game}/weeks", "")
+    expect fields_at(report, "total", "collected out missed fees") == "585 123 80 1755.00"
+    expect fields_at(report, "carts", "0.collected 0.missed 1.collected 1.missed")
+      == "252 33 333 47"
+    expect on_lane(ann.get("{game}/log?day=3"), "D2-D3", "cart first_knock last_knock collected")
+      == `1 "09:31" "09:38" 6`
+    week = ann.get("{game}/lanes")
+    expect on_lane(week, "C1-D1", "collected missed") == "49 0"
+    for field in summed {
+      expect sum_of_lanes(week, field) == units_at(report, "total.{field}")
+    }
+
+    expect ann.get("{game}/plan").body == standing.body
+  })
+}
+
+test "a covered lane belongs to its new cart, even if the shift ends first" with scenarios {
+  with_server(() => {
+    ann = sign_up("ann")
+    game = new_game(ann, ward_2)
+    walks = plan_of(ann, game).walks
+    plan = SentPlan { walks, talks: List.filled_by(13, i => i + 1), cover: [[], walks[0]] }
+    _ = ann.put("{game}/plan", json.encode(plan))
+    for _ in 0..2 { _ = ann.post("{game}/days", "") }
+    log = ann.get("{game}/log?day=2")
+    expect fields_at(log, "carts.1.figures", "collected out missed talks") == "77 20 17 12"
+    expect log.text_at("carts.1.back_at") == "11:19"
+    expect on_lane(log, "A2-A3", "cart first_knock last_knock missed missed_because.not_reached")
+      == "2 null null 10 10"
+    expect fields_at(log, "carts.0.figures", "missed served_percent") == "0 null"
+  })
+}
+
+test "carts share an absent one's lanes, and pass over the rest of their cover" with scenarios {
+  with_server(() => {
+    ann = sign_up("ann")
+    game = new_game(ann, `{"seed":2,"size":"medium"}`)
+    _ = set_cover(ann, game, [["C1-C2", "E1-D1"], ["D2-D3"], ["D3-C3", "C3-B3", "A1-B1"]])
+    for _ in 0..3 { _ = ann.post("{game}/days", "") }
+    (second, third) = (ann.get("{game}/log?day=2"), ann.get("{game}/log?day=3"))
+    expect second.int_at("morning.absent_cart") == 2
+    expect on_lane(second, "C1-C2", "cart first_knock last_knock") == `1 "09:30" "09:41"`
+    expect on_lane(second, "B3-C3", "cart first_knock last_knock") == `3 "09:41" "10:33"`
+    expect on_lane(second, "D1-E1", "cart") == "3" and on_lane(second, "A1-B1", "cart") == "1"
+    expect fields_at(second, "total", "collected out missed") == "132 18 52"
+
+    expect third.int_at("morning.absent_cart") == 3
+    expect on_lane(third, "D1-E1", "cart first_knock last_knock") == `1 "09:39" "09:44"`
+    expect on_lane(third, "D2-D3", "cart collected missed missed_because.not_reached") == "2 7 1 1"
+    expect third.int_at("carts.2.figures.missed") == 50
+    left_with_it = lane_names(third).filter(name => on_lane(third, name, "cart") == "3")
+    absences = left_with_it.map(name => on_lane(third, name, "missed_because.absent"))
+    expect absences.sum(count => count.to_int() else panic("that's not a number")) == 50
+  })
+}
+
 test "a household shows its habit, and the days that shaped it" with scenarios {
   with_server(() => {
     ann = sign_up("ann")

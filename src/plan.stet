@@ -110,8 +110,27 @@ pub fn Plan.cover_of(self, cart: Size) -> [Leg] {
   if @cover.is_empty() { [] } else { @cover[cart] }
 }
 
+// The plan as it's worked on one morning. If a collector is absent, each lane of theirs that's
+// covered has moved to the end of the walk of the cart that takes it on.
+pub fn Plan.on_morning(self, absent_cart: Size?) -> Plan {
+  absent = absent_cart else return Plan { ..self, cover: [] }
+  taken_on = List.filled_by(@walks.size, cart => {
+    @cover_of(cart).filter(leg => cart != absent and has_lane(@walks[absent], leg.lane))
+  })
+
+  walks = List.filled_by(@walks.size, cart => if cart == absent {
+    @walks[cart].filter(leg => not taken_on.any(legs => has_lane(legs, leg.lane)))
+  } else {
+    @walks[cart] + taken_on[cart]
+  })
+
+  Plan { ..self, walks, cover: [] }
+}
+
+fn has_lane(legs: [Leg], lane: Size) -> Bool { legs.any(leg => leg.lane == lane) }
+
 pub fn Plan.cart_of(self, lane: Size) -> Size {
-  @walks.find_where(walk => walk.any(leg => leg.lane == lane)) else panic("every lane has a cart")
+  @walks.find_where(walk => has_lane(walk, lane)) else panic("every lane has a cart")
 }
 
 pub spec fn is_workable(
