@@ -14,7 +14,34 @@ fn Game.replan_at_random(edit self, edit rng: Rng) {
   var walks = List.filled(@ward.size.carts, List<Leg>())
   busy_carts = rng.between(1, walks.size)
   for leg in legs { walks[rng.below(busy_carts)].push(leg) }
-  @replan(walks, List.filled_by(rng.below(20), _ => Size(rng.below(@habits.size))))
+  talks = List.filled_by(rng.below(20), _ => Size(rng.below(@habits.size)))
+  @replan(walks, talks, random_cover(walks, edit rng))
+}
+
+// Puts most lanes in some cart's cover, either way round. Some are in their own cart's too.
+fn random_cover(walks: [List<Leg>], edit rng: Rng) -> List<List<Leg>> {
+  var cover = List.filled(walks.size, List<Leg>())
+  for cart, walk in walks {
+    for leg in walk {
+      covering = Leg { lane: leg.lane, is_backward: rng.below(2) == 0 }
+      if rng.below(4) > 0 { cover[rng.below(walks.size)].push(covering) }
+      if rng.below(4) == 0 { cover[cart].push(leg) }
+    }
+  }
+
+  for edit legs in cover { rng.shuffle(edit legs) }
+  cover
+}
+
+// A cart that's at work does its own walk, and then the absent cart's lanes that are in its cover.
+fn lanes_to_walk(standing: Plan, cart: Size, absent_cart: Size?) -> List<Leg> {
+  if absent_cart == cart { return [] }
+  var legs = copy standing.walks[cart]
+  for leg in standing.cover_of(cart) {
+    if absent_cart == standing.cart_of(leg.lane) { legs.push(leg) }
+  }
+
+  legs
 }
 
 // Follows a cart as an inspector would, from the day's record and the bags that it delivered. Every
@@ -123,7 +150,11 @@ fn inspect_tally(tally: Tally, round: Round) {
 // Works out a lane's day door by door, from the carts' logs and not from the experiences.
 fn inspect_lane(before: Game, after: Game, day: Day, lane: Size) {
   shown = (day.lanes else panic("a new day has lanes"))[lane]
-  expect before.plan.walks[shown.cart].any(leg => leg.lane == lane)
+  walkers = List.filled_by(day.rounds.size, cart => Size(cart)).filter(cart => {
+    lanes_to_walk(before.plan, cart, day.conditions.absent_cart).any(leg => leg.lane == lane)
+  })
+
+  expect walkers.size <= 1 and shown.cart == (walkers.first() else before.plan.cart_of(lane))
   (round, morning) = (day.rounds[shown.cart], before.next_morning())
   var expected = LaneTally {}, knocks = List<Int>()
   for index, household in before.ward.households {
@@ -157,27 +188,70 @@ fn inspect_lane(before: Game, after: Game, day: Day, lane: Size) {
   expect shown.first_knock == knocks.min() and shown.last_knock == knocks.max()
 }
 
+fn play_inspected_day(edit game: Game) {
+  before = game
+  day = game.play_day()
+  expect game.plan == before.plan
+  lanes = day.lanes else panic("a new day has lanes")
+  for cart, round in day.rounds {
+    walk = lanes_to_walk(game.plan, cart, day.conditions.absent_cart)
+    inspect_round(game.ward, walk, round, if day.conditions.weather is :rain { 200 } else { 150 })
+    inspect_tally(day.tallies[cart], round)
+    expect day.tallies[cart].missed
+      == lanes.filter(lane => lane.cart == cart).sum(lane => lane.tally.missed())
+  }
+
+  for household in 0..game.habits.size { inspect_household(before, game, day, household) }
+  for lane in 0..game.ward.streets.lanes.size { inspect_lane(before, game, day, lane) }
+
+  // The books count each household that was here once, and charge those whose doorsteps are clear.
+  books = tally.total(day.tallies)
+  here = List.filled_by(game.habits.size, i => i).filter(i => day.experiences[i] is not :away)
+  expect books.collected + books.out + books.missed == here.size
+  expect books.fees.units == 300 * here.count(household => game.doorsteps[household].is_empty())
+}
+
 test "every day passes inspection, whatever the plan" (seed: Seed) {
   var game = Game(seed, :small), rng = random.new(seed)
   for _ in 0..12 {
     if rng.below(4) == 0 { game.replan_at_random(edit rng) }
-    before = game
-    day = game.play_day()
-    for cart, round in day.rounds {
-      walk = if day.conditions.absent_cart == cart { List<Leg>() } else { game.plan.walks[cart] }
-      inspect_round(game.ward, walk, round, if day.conditions.weather is :rain { 200 } else { 150 })
-      inspect_tally(day.tallies[cart], round)
+    play_inspected_day(edit game)
+  }
+}
+
+// Absences are rare, so this looks from `seed` on for a ward that has one on its first day.
+fn game_with_absence(seed: Seed, size: WardSize) -> Game {
+  var next = seed
+  while Morning.of(Ward.invent(next, size), 1).conditions.absent_cart is none { next = next +% 1 }
+  Game(next, size)
+}
+
+test "a day with an absent collector passes inspection, whatever the cover" (
+  seed: Seed,
+  size: WardSize,
+) {
+  var game = game_with_absence(seed, size), rng = random.new(seed)
+  if rng.below(2) == 0 {
+    game.replan_at_random(edit rng)
+  } else {
+    game.replan(game.plan.walks, [], random_cover(game.plan.walks, edit rng))
+  }
+
+  play_inspected_day(edit game)
+}
+
+test "cover changes nothing with nobody absent, and empty cover never does" (seed: Seed) {
+  var game = game_with_absence(seed, :small), rng = random.new(seed)
+  for _ in 0..4 {
+    game.replan_at_random(edit rng)
+    var bare = copy game
+    bare.replan(game.plan.walks, game.plan.talks)
+    if game.next_morning().conditions.absent_cart is not none {
+      game.replan(game.plan.walks, game.plan.talks, [[], []])
     }
 
-    for household in 0..game.habits.size { inspect_household(before, game, day, household) }
-    for lane in 0..game.ward.streets.lanes.size { inspect_lane(before, game, day, lane) }
-
-    // The books count each household that was here once, and charge those whose doorsteps are
-    // clear.
-    books = tally.total(day.tallies)
-    here = List.filled_by(game.habits.size, i => i).filter(i => day.experiences[i] is not :away)
-    expect books.collected + books.out + books.missed == here.size
-    expect books.fees.units == 300 * here.count(household => game.doorsteps[household].is_empty())
+    expect game.play_day() == bare.play_day()
+    expect Game { ..game, plan: bare.plan } == bare
   }
 }
 
