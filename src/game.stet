@@ -157,6 +157,17 @@ pub fn Game.play_day(edit self) -> Day {
   claim if fails { identical(self, old self) }
   claim @plan == old @plan
   claim if succeeds { result.conditions == (old self).next_morning().conditions }
+
+  // The carts are sent out by the plan for that morning, and the lanes are sorted out by it too.
+  claim before make_rounds(_, worked, today, _) {
+    today == (old self).next_morning()
+      and worked == (old @plan).on_morning(today.conditions.absent_cart)
+  }
+
+  claim before lane_days(_, worked, _, _, _, _) {
+    worked == (old @plan).on_morning((old self).next_morning().conditions.absent_cart)
+  }
+
   claim if succeeds {
     @days_played() == (old @books).size + 1 and result.number == @days_played()
   }

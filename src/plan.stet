@@ -1,5 +1,7 @@
 // Which cart walks which lanes, in what order, where its collector stops to talk, and who covers
 // for one who's absent.
+part proofs/cover
+
 import server/store
 import ./streets { Streets }
 import ./ward { Ward }
@@ -113,16 +115,48 @@ pub fn Plan.cover_of(self, cart: Size) -> [Leg] {
 // The plan as it's worked on one morning. If a collector is absent, each lane of theirs that's
 // covered has moved to the end of the walk of the cart that takes it on.
 pub fn Plan.on_morning(self, absent_cart: Size?) -> Plan {
+  claim result.lane_count == @lane_count and result.walks.size == @walks.size
+  claim result.talks == @talks and result.cover.is_empty()
+  claim if absent_cart is none or @cover.all(legs => legs.is_empty()) { result.walks == @walks }
+
+  // A cart that's at work has its own walk, and then just the absent cart's lanes in its cover.
+  claim if absent_cart is some(absent) {
+    every cart, walk in result.walks {
+      cart == absent
+        or walk
+          == @walks[cart] + (@cover.get(cart) else []).filter(
+            leg => @walks[absent].any(its => its.lane == leg.lane)
+          )
+    }
+  }
+
+  // Nobody's lane is taken away while they're at work, or left behind when there's cover for it.
+  claim every cart, walk in result.walks { absent_cart == cart or @walks[cart].is_prefix_of(walk) }
+
+  claim if absent_cart is some(absent) {
+    every left in result.walks[absent] {
+      every cart, legs in @cover { cart == absent or legs.all(leg => leg.lane != left.lane) }
+    }
+  }
+
   absent = absent_cart else return Plan { ..self, cover: [] }
+  its_walk = @walks[absent]
   taken_on = List.filled_by(@walks.size, cart => {
-    @cover_of(cart).filter(leg => cart != absent and has_lane(@walks[absent], leg.lane))
+    @cover_of(cart).filter(leg => cart != absent and has_lane(its_walk, leg.lane))
   })
 
   walks = List.filled_by(@walks.size, cart => if cart == absent {
-    @walks[cart].filter(leg => not taken_on.any(legs => has_lane(legs, leg.lane)))
+    its_walk.filter(leg => not taken_on.any(legs => has_lane(legs, leg.lane)))
   } else {
     @walks[cart] + taken_on[cart]
   })
+
+  prove every lane in 0..@lane_count {
+    walks.sum(walk => walk.count(leg => leg.lane == lane)) == 1
+  } by {
+    taken_on_once(self, absent, taken_on, lane)
+    still_has_one_cart(@walks, absent, taken_on, walks, lane)
+  }
 
   Plan { ..self, walks, cover: [] }
 }
