@@ -24,7 +24,6 @@ proof fn taken_on_once(plan: Plan, absent: Size, taken_on: [List<Leg>], lane: Si
   claim times_in_all(taken_on, lane) <= min(1, times_in(plan.walks[absent], lane))
 
   if times_in(plan.walks[absent], lane) > 0 and not plan.cover.is_empty() {
-    prove times_in_all(plan.cover, lane) <= 1 + times_in(plan.cover[absent], lane)
     prove times_in_all(taken_on, lane) == times_in_all(plan.cover.with_item_at(absent, []), lane)
   }
 }
