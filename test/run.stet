@@ -9,9 +9,10 @@ data Login is Json { name: Text, password: Text }
 data Joined is Json { token: Text }
 data Game is Json { id: Text, days_played: Int }
 data Games is Json { games: List<Game> }
-data Plan is Json { walks: List<List<Text>>, talks: List<Int> }
+data Plan is Json { walks: List<List<Text>>, talks: List<Int>, cover: List<List<Text>>? = none }
 data Household is Json { number: Int, bags_waiting: Int }
-data Lane is Json { bags_waiting: Int }
+data Missed { absent: Int }
+data Lane is Json { bags_waiting: Int, missed_because: Missed }
 data Lanes is Json { lanes: List<Lane> }
 data Households is Json { households: List<Household> }
 
@@ -69,6 +70,25 @@ fn refuse_longest_plan(api: web.Client) {
   _ = api.request("/games/{id}", web.Request { method: "DELETE" })
 }
 
+// Each cart covers all of the next one's lanes, and the first lists one of its own 8,000 times,
+// which nearly fills a request.
+fn play_longest_cover(api: web.Client) {
+  id = api.post_json<Game>("/games", `{"seed":2,"size":"large"}`).id
+  walks = api.get_json<Plan>("/games/{id}/plan").walks
+  var cover = walks[1..] + walks[..1]
+  cover[0].grow_by(8_000, walks[0][0])
+  plan = Plan { walks, talks: [], cover }
+  _ = api.request("/games/{id}/plan", web.Request { method: "PUT", body: :json(json.encode(plan)) })
+  for _ in 0..52 {
+    _ = api.post("/games/{id}/weeks", :json(`{}`))
+    lanes = api.get_json<Lanes>("/games/{id}/lanes").lanes
+    if lanes.any(lane => lane.missed_because.absent > 0) { panic("a lane wasn't covered") }
+  }
+
+  if api.get_json<Plan>("/games/{id}/plan") != plan { panic("playing changed the plan") }
+  _ = api.request("/games/{id}", web.Request { method: "DELETE" })
+}
+
 fn main() {
   url = settings.url("URL") else panic("URL isn't set")
   var api = web.Client { site: web.site(url) }, server = start()
@@ -76,6 +96,7 @@ fn main() {
   token = api.post_json<Joined>("/join", json.encode(login)).token
   api.auth = web.bearer_from_secret(copy token, url)
   refuse_longest_plan(api)
+  play_longest_cover(api)
   id = play_worst_year(api)
   households = api.get_json<Households>("/games/{id}/households")
   if households.households.sum(each => each.bags_waiting) < 100_000 { panic("no bags piled up") }
