@@ -26,7 +26,8 @@ of its bags are never collected.
 **Games saved before lanes had figures** play on, but their earlier days' logs have `"lanes": null`. A
 week that holds such a day is judged by the 70% and the 90% alone, so nobody loses a win. Its
 `neglected_lanes` is null, and asking for its lanes gets 409 `no_lane_figures`. Later weeks have the
-whole goal. The earlier version can't read what this one saves, so keep a backup if you may go back.
+whole goal. Games saved before plans had cover play on too, and have none until you arrange it. Earlier
+versions can't read what this one saves, so keep a backup if you may go back.
 
 ## Playing
 
@@ -48,7 +49,8 @@ who was let down. Then edit plan.json and try again.
 
 A plan looks like `{"walks": [["A1-B1", "B1-B2", …], […]], "talks": [12, 40]}`. It has a walk for
 each cart, and every lane once. "B1-A1" is the lane "A1-B1" walked the other way, and a cart takes
-the shortest way between lanes. `talks` lists households by number. A plan stands until you replace it.
+the shortest way between lanes. `talks` lists households by number, and a plan can also have
+[cover](#arranging-cover). A plan stands until you replace it.
 
 | Route | What it does |
 |-|-|
@@ -87,13 +89,40 @@ week too, and they're then judged on the days so far.
 | If it has many | Then | Try |
 |-|-|-|
 | `out` | The cart comes when nobody is in | Moving the lane earlier or later in its walk |
-| `absent` | Its cart's collector was absent | Giving it to another cart on such a morning |
+| `absent` | Its cart's collector was absent | Putting it in another cart's cover |
 | `not_reached` | The shift ends before the cart gets there | Fewer lanes or talks for that cart |
 | `cart_full` | The cart filled up at a door, too late to unload and return | The same |
 
 Here it's `out`. The `lanes` of `/log?day=1` show that cart 1 knocked on B1-B2 from 07:15 to 07:19,
 and `/ward` shows that households 15 to 18 are only in from 08:30. So move the lane later in the walk,
 and check its knocks in the `lanes` of `/preview` before you play.
+
+### Arranging cover
+
+Playing a week doesn't stop for an absent collector, so agree on cover beforehand. `cover` has a list
+for each cart, of the lanes that it takes on when their own collector is absent. Add this to the plan
+of a new game like the one above, and send it as before:
+
+    "cover": [["C1-D1", "D3-D2"], ["B3-A3", "A2-B2", "B2-B1"]]
+
+Cart 1's collector is absent on day 2, so cart 2 finishes its own walk and goes on to B3-A3, A2-B2 and
+B2-B1, in that order and direction. On day 3, cart 1 does the same for two of cart 2's lanes. The week
+then has 80 missed visits, where it had 111.
+
+- A cart passes over any lane in its cover whose own collector is at work. The shift, unloading trips,
+  talks and habits work on a covered lane as on any other.
+- For that day, a covered lane belongs to the cart that took it on, in the log and in the figures. If
+  the shift ends first, its missed visits are `not_reached`. A lane that nobody covers stays with the
+  absent cart, and its missed visits are `absent`.
+- A plan that's sent without `cover` has none. The map draws just the walks.
+
+Cover that can't be worked gets 400, and the standing plan stays:
+
+| Error | Why |
+|-|-|
+| `no_such_lane` | A name is no lane of the ward |
+| `wrong_number_of_covers` | There isn't one list for each cart. Give `[]` to a cart that has no cover |
+| `lane_repeated` | A lane would be taken on twice, by two carts or by one |
 
 ## How the ward works
 
@@ -134,16 +163,26 @@ These are proved of a day, for every plan and every morning:
   and a missed visit never helps. The exact amounts are only tested.
 - A day adds one entry to the books for each cart, and leaves the earlier ones alone. Its weights,
   sales and times come from that cart's own round, at the prices above, and its fees and counts from
-  the households on its own lanes.
+  the households on the lanes that it has that day.
 - Across the ward, each collection brings just one fee.
 
 These are proved of plans and reports:
 - A plan is accepted just when it has a walk for each cart, gives every lane to exactly one, and names
-  only real lanes and households. It then has just those walks and talks. Reading the lanes' names
-  and the households' numbers from a request is only tested.
+  only real lanes and households, and any cover has a list for each cart and takes no lane on twice.
+  It then has just those walks, talks and cover. Reading the lanes' names and the households' numbers
+  from a request is only tested.
 - Each of a cart's weekly figures is worked out from the sums of just that week's days. A report's
   fees, recycling income and hours spent separating are those sums, for each cart and for the ward,
   with the hours rounded. Showing its other figures, and writing it as JSON, are only tested.
+
+These are proved of cover:
+- On every morning, whoever is absent, each lane belongs to exactly one cart.
+- A cart that's at work is sent out with its own walk, and then just the absent cart's lanes in its
+  cover, in the order and direction given there. No covered lane is left with the absent cart.
+- If nobody is absent, or the plan has no cover, the carts are sent out with just the standing walks
+  and talks. That the whole day is then the same as without cover is only tested, as are a covered
+  lane's cart in the log and its reasons for missed visits.
+- Playing never changes the standing plan.
 
 These are proved of lanes:
 - A newly played day has figures for every lane, and a week has them from its first day on.
@@ -170,10 +209,10 @@ The store also checks the rules about changes as it runs, apart from that last o
 checked on every change but not proved: only a saved game's days have records, and a player has at
 most 20 games.
 
-The rest is only tested. A separate inspection of random plans checks the order and time of every
-knock and trip, and works out each lane's days and weeks door by door. Other tests cover what each
-reply shows, the goal, the mornings' weather and waste, that a valid request is accepted, that a
+The rest is only tested. A separate inspection of random plans and cover checks the order and time of
+every knock and trip, and works out each lane's days and weeks door by door. Other tests cover what
+each reply shows, the goal, the mornings' weather and waste, that a valid request is accepted, that a
 stranger can't tell what you've played, that a deleted account's games are erased, simultaneous
-requests, crashes and disk faults. On the built server, they play a year of the worst plan, play on
-from a game that was saved before lanes had figures, and delete an account of 20 large, finished games
-within 256 MB.
+requests, crashes and disk faults. On the built server, they play a year of the worst plan and of the
+longest cover, play on from games that were saved before lanes had figures and before plans had
+cover, and delete an account of 20 large, finished games within 256 MB.
