@@ -149,61 +149,64 @@ Cover that can't be worked gets 400, and the standing plan stays:
 
 These are proved of a day, for every plan and every morning:
 - A cart never carries more than 40 kg.
-- A cart is at a household's own door when it knocks, and each walk takes its distance's full time.
-  That it calls at every door on its plan, in order, is only tested.
-- Whatever is unloaded goes by a trip, which starts where the cart is and takes at least the time to
-  walk its distance and unload. One that starts during a visit comes back to that door. The cart
-  makes no knock and no other trip until it's over. Finding the shortest distance is only tested,
-  against a plain search.
+- A cart is at a household's own door when it knocks, and walking anywhere takes its full time.
+- A cart is only emptied by a trip to the transfer point, which takes the full time to walk and unload.
+  A trip starts where the cart is, and one made during a visit comes back to that door. The cart makes
+  no knock and no other trip meanwhile. Finding the shortest way is only tested.
 - A knock is answered just when the household is home. One that didn't answer keeps all of its bags.
 - After a day, every bag is either at the transfer point or waiting at its own household, and none is
   counted twice. A household that's counted as served has no bags left.
-- Only playing a day changes a habit, and then only by the visit, or the lack of one, that the day's
-  log shows at that household's own door. A day away changes nothing, a collection never does harm,
-  and a missed visit never helps. The exact amounts are only tested.
+- A household's habit changes only when a day is played, and only by what happened at its own door.
+  A day away changes nothing. A collection never lowers trust or sorting, and being out or missed
+  never raises them. The exact amounts, and the time that it comes to expect, are only tested.
 - A day adds one entry to the books for each cart, and leaves the earlier ones alone. Its weights,
   sales and times come from that cart's own round, at the prices above, and its fees and counts from
   the households on the lanes that it has that day.
 - Across the ward, each collection brings just one fee.
 
+**That a cart follows its plan is only tested,** on its own lanes and on those that it covers. That
+means calling at every door in order, stopping for the planned talks, heading back at 11:00, and
+staying in when its collector is absent.
+
 These are proved of plans and reports:
-- A plan is accepted just when it has a walk for each cart, gives every lane to exactly one, and names
-  only real lanes and households, and any cover has a list for each cart and takes no lane on twice.
-  It then has just those walks, talks and cover. Reading the lanes' names and the households' numbers
-  from a request is only tested.
-- Each of a cart's weekly figures is worked out from the sums of just that week's days. A report's
-  fees, recycling income and hours spent separating are those sums, for each cart and for the ward,
-  with the hours rounded. Showing its other figures, and writing it as JSON, are only tested.
+- A plan is accepted if it can be worked, and refused if not. It needs a walk for each cart, every
+  lane exactly once, and only real lanes and households. Any cover needs a list for each cart, and no
+  lane taken on twice.
+- An accepted plan has just the walks, talks and cover that it was given. Reading those from a request,
+  and then saving the plan, are only tested.
+- A weekly report's fees, recycling income and hours spent separating are the sums of just that week's
+  days, for each cart and for the ward, with the hours rounded. Its other totals are proved to be added
+  up the same way, but showing them is only tested, as is writing any report as JSON.
 
 These are proved of cover:
 - On every morning, whoever is absent, each lane belongs to exactly one cart.
-- A cart that's at work is sent out with its own walk, and then just the absent cart's lanes in its
+- A working cart's plan for the morning is its own walk, and then just the absent cart's lanes in its
   cover, in the order and direction given there. No covered lane is left with the absent cart.
-- If nobody is absent, or the plan has no cover, the carts are sent out with just the standing walks
-  and talks. That the whole day is then the same as without cover is only tested, as are a covered
-  lane's cart in the log and its reasons for missed visits.
+- If nobody is absent, or there's no cover, the morning's plan is just the standing walks and talks.
+  That the whole day then goes as it would without cover is only tested.
 - Playing never changes the standing plan.
 
 These are proved of lanes:
-- A newly played day has figures for every lane, and a week has them from its first day on.
-- The lanes' collected, out and missed visits, talks, weights and fees add up to exactly the ward's
-  totals for the day. They do for each week of a new game too, and playing or replanning any game
-  keeps that so. The other figures of a lane, which lane each belongs to, and showing them are only
-  tested.
-- A lane is neglected just when it's served under 70% or has someone left out. If a week has lane
-  figures and one is neglected, its report doesn't meet the goal, and the game isn't shown as won in
-  it. Finding who was left out, and that a good enough week does meet the goal, are only tested.
+- Every newly played day, and every newly begun week, has figures for every lane.
+- In each such day or week, the lanes' collected, out and missed visits, talks, weights and fees add up
+  to exactly the ward's totals.
+- A lane counts as neglected when its figures show it served under 70% or someone left out, and only
+  then. No report or game shows a win in a week whose figures show a neglected lane.
+
+**That each lane's own figures are right is only tested.** That includes its share of the totals, its
+cart, its knocks, its waiting bags, why its visits were missed and who was left out. The rest of the
+goal is only tested too: that a win takes a whole week with 70% sorted and 90% served, and that a good
+enough week does win.
 
 These are proved for every route, and for any that's added. They trust sign-in and the store.
 - A saved game or day can only be read or changed for its own player.
 - A day's record, which holds its lanes' figures, is never rewritten, or removed while its game is
   there.
 - No one change deletes more than one game.
-- A game is first saved with no days played. From then on it keeps its ward, all that's in its
-  books and its finished weeks' lanes. Its habits, its bags and the current week's lanes stay as they
-  are unless it gains a day.
-- When it gains days, it becomes just what playing them makes of the game that was saved before, and
-  each is saved with its own record. So no route can put an older or a fresh game in its place.
+- A game starts with no days played, and never goes back. Its ward, its past days' books and its
+  finished weeks' lanes never change. Its habits, its bags and the current week's lanes change only
+  when it gains a day.
+- A game gains days only by playing them from where it was saved, and each is saved with its record.
 
 The store also checks the rules about changes as it runs, apart from that last one. Two others are
 checked on every change but not proved: only a saved game's days have records, and a player has at
@@ -211,8 +214,8 @@ most 20 games.
 
 The rest is only tested. A separate inspection of random plans and cover checks the order and time of
 every knock and trip, and works out each lane's days and weeks door by door. Other tests cover what
-each reply shows, the goal, the mornings' weather and waste, that a valid request is accepted, that a
-stranger can't tell what you've played, that a deleted account's games are erased, simultaneous
-requests, crashes and disk faults. On the built server, they play a year of the worst plan and of the
-longest cover, play on from games that were saved before lanes had figures and before plans had
-cover, and delete an account of 20 large, finished games within 256 MB.
+each reply shows, the mornings' weather and waste, that a valid request is accepted, that a stranger
+can't tell what you've played, that a deleted account's games are erased, simultaneous requests,
+crashes and disk faults. On the built server, they play a year of the worst plan and of the longest
+cover, play on from games that were saved before lanes had figures and before plans had cover, and
+delete an account of 20 large, finished games within 256 MB.
