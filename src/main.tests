@@ -228,6 +228,23 @@ test "a day follows the saved plan, and its log can be read afterward" with scen
   })
 }
 
+test "a log is only the latest if no day is named, and an empty day is refused" with scenarios {
+  with_server(() => {
+    ann = sign_up("ann")
+    game = new_game(ann, ward_2)
+    for _ in 0..3 { _ = ann.post("{game}/days", "") }
+    for query in ["day=", "day", "day=x"] {
+      refused = ann.get("{game}/log?{query}")
+      expect refused.status() == 400 and refused.text_at("error") == "bad_request"
+      expect refused.text_at("field") == "day"
+    }
+
+    expect ann.get("{game}/log").int_at("morning.day") == 3
+    expect ann.get("{game}/log?day=1").int_at("morning.day") == 1
+    for number in [0, 4] { expect ann.get("{game}/log?day={number}").status() == 404 }
+  })
+}
+
 test "days that are asked for at once are played one after another" with scenarios {
   with_server(() => {
     ann = sign_up("ann")
