@@ -60,4 +60,4 @@
 - A lane's knocks include those at households that were away, and its waiting bags include theirs.
 - Days that were played before lanes were reported have no lane figures. Nor has a week that holds
   such a day, and it's judged without its lanes.
-- Asking for the lanes with an empty `week`, or one that doesn't fit in 64 bits, gets 400.
+- A log's `day` or the lanes' `week` gets 400 if it's empty, or doesn't fit in 64 bits.

@@ -59,7 +59,8 @@ fn save(edit state: State, tx: Tx, id: Str, take played: Played) {
 }
 
 // Without a day, it's the latest one.
-data WhichDay is http.Query { day: Int? = none }
+data WhichDay { day: Int? = none }
+WhichDay is http.Query { null_is_none = false }
 
 fn show_log(caller: SignedIn<Text>, request: Request, id: Str, which: WhichDay) -> DayLog {
   database.read(request, state => {
