@@ -880,6 +880,23 @@ test "an old session needs the password to delete the account" with scenarios {
   })
 }
 
+test "a player who has just signed up needs the password to delete the account" with scenarios {
+  with_server(() => {
+    login = `{"name":"ann","password":"a long password"}`
+    ann = as_user("ann").with_login(anonymous().post("/join", login))
+    game = new_game(ann)
+    _ = ann.post("{game}/weeks", "")
+    for body in [`{"password":"wrong wrong"}`, `{"password":""}`, ""] {
+      refused = ann.call("DELETE", "/me", body)
+      expect refused.status() == 403 and refused.text_at("error") == "bad_password"
+    }
+
+    expect ann.get(game).int_at("days_played") == 7
+    expect ann.call("DELETE", "/me", `{"password":"a long password"}`).status() == 204
+    expect ann.get("/games").status() == 401 and anonymous().post("/login", login).status() == 401
+  })
+}
+
 test "deleting an account erases its games from the disk, and nobody else's" with scenarios {
   with_server(() => {
     (ann, bo) = (sign_up("ann"), sign_up("bo"))
