@@ -22,6 +22,7 @@
 13. Cover changes nothing on a morning when no collector is absent, and a plan without cover is
     played by its walks alone.
 14. Playing never changes the standing plan.
+15. No account is deleted without its password.
 
 ## Other rules that a player would notice
 - A game has one player. A class can start from one seed, and then everyone gets the same ward and the

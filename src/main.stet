@@ -21,6 +21,9 @@ import ./state { database }
 // With the claims in access.stet, this says that a saved row can only be read for its player.
 claim never uses private_rows.read_as except [access.viewer_for, access.writer_for]
 
+// With the claim on `leave`, this says that no account is deleted without its password.
+claim never uses members.remove_account except [accounts.leave]
+
 fn add_routes(edit router: http.Router<Text>) {
   accounts.add_routes(edit router)
   games.add_routes(edit router)

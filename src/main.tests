@@ -4,7 +4,7 @@ import tasks
 import server/access_test { Customer }
 import server/request_search
 import server/scenarios {
-  Reply, TestClient, anonymous, as_user, count_files_containing, day, kill, start, wait,
+  Reply, TestClient, anonymous, as_user, count_files_containing, day, kill, move_clock, start, wait,
 }
 import server/two_worlds
 import ./game { Game }
@@ -894,6 +894,34 @@ test "a player who has just signed up needs the password to delete the account" 
     expect ann.get(game).int_at("days_played") == 7
     expect ann.call("DELETE", "/me", `{"password":"a long password"}`).status() == 204
     expect ann.get("/games").status() == 401 and anonymous().post("/login", login).status() == 401
+  })
+}
+
+fn leave(player: TestClient, password: Str) -> Reply {
+  player.call("DELETE", "/me", json.object().put("password", password).finish())
+}
+
+// A session's age is negative if the clock has been set back.
+test "however old the session is, only its player's own password deletes the account"
+    with scenarios {
+  (has_logged_in, age) = (each(false, true), each(-1h, 0s, 5m, day * 20))
+  with_server(() => {
+    (joined, _) = (sign_up("ann"), sign_up("bo"))
+    ann = if has_logged_in { log_in("ann") } else { joined }
+    game = new_game(ann)
+    move_clock(age)
+    for refused in [
+      leave(ann, "bo password"),
+      leave(ann, "ANN PASSWORD"),
+      leave(ann, ""),
+      ann.delete("/me"),
+      ann.call("DELETE", "/me", `{}`),
+      ann.call("DELETE", "/me", `{"password":null}`),
+    ] {
+      expect refused.status() == 403 and refused.text_at("error") == "bad_password"
+    }
+
+    expect ann.get(game).status() == 200 and leave(ann, "ann password").status() == 204
   })
 }
 
