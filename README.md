@@ -54,7 +54,7 @@ the shortest way between lanes. `talks` lists households by number, and a plan c
 
 | Route | What it does |
 |-|-|
-| `POST /join`, `/login`, `/logout`, `DELETE /me` | Accounts |
+| `POST /join`, `/login`, `/logout`, `DELETE /me` | [Accounts](#your-account) |
 | `POST /games` | Starts a game. `size` is small, medium (the default) or large, with 2, 3 or 6 carts. One `seed` and size give everyone the same ward and the same mornings |
 | `GET /games`, `GET /games/:id` | Days played, the next morning's conditions, and the week in which the goal was met |
 | `DELETE /games/:id` | Deletes a game |
@@ -123,6 +123,13 @@ Cover that can't be worked gets 400, and the standing plan stays:
 | `no_such_lane` | A name is no lane of the ward |
 | `wrong_number_of_covers` | There isn't one list for each cart. Give `[]` to a cart that has no cover |
 | `lane_repeated` | A lane would be taken on twice, by two carts or by one |
+
+### Your account
+
+Deleting your account deletes all of its games for good, so it always takes your password. A wrong,
+empty or missing one gets 403 `bad_password`, and nothing changes. Deleting a game takes none.
+
+    api /me -X DELETE --json '{"password": "a long password"}'
 
 ## How the ward works
 
@@ -202,6 +209,8 @@ These are proved for every route, and for any that's added. They trust sign-in a
 - A saved game or day can only be read or changed for its own player.
 - A day's record, which holds its lanes' figures, is never rewritten, or removed while its game is
   there.
+- Only `DELETE /me` deletes an account, and it lets no session off the check of the password. The check
+  itself is only tested.
 - No one change deletes more than one game.
 - A game starts with no days played, and never goes back. Its ward, its past days' books and its
   finished weeks' lanes never change. Its habits, its bags and the current week's lanes change only

@@ -37,11 +37,10 @@ fn log_out(caller: SignedIn<Text>, request: Request) -> Response {
   members.log_out(request, caller, database)
 }
 
-// Ten minutes after logging in, a member has to send their password to do this.
 fn leave(caller: SignedIn<Text>, request: Request) -> Response {
   // No session is let off the library's check of the password, however new it is.
   claim before members.delete_account(password_grace: grace) { grace == 0s }
 
   password = account.password_if_sent(request)
-  members.delete_account(request, caller, password, database, password_grace: 600s)
+  members.delete_account(request, caller, password, database, password_grace: 0s)
 }

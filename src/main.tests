@@ -838,6 +838,7 @@ test "each game shows its own days, among its player's others and a stranger's" 
 }
 
 fn set_up_customer(name: Str) -> Customer {
+  _ = leave(sign_up(name), "{name} password")  // This shows the tests how to delete an account.
   (player, spare) = (sign_up(name), log_in(name))
   game = new_game(player)
   walks = plan_of(player, game).walks
@@ -931,7 +932,7 @@ test "deleting an account erases its games from the disk, and nobody else's" wit
     ids = [ann, ann, bo].map(player => player.post("/games", `{"size":"small"}`).text_at("id"))
     expect ann.post("/games/{ids[0]}/days", "").status() == 201
     expect ids.all(id => count_files_containing(id) > 0)
-    expect ann.delete("/me").status() == 204
+    expect leave(ann, "ann password").status() == 204
     wait(day * 3)
     expect ids.map(id => count_files_containing(id) > 0) == [false, false, true]
     expect bo.get("/games/{ids[2]}").status() == 200
@@ -949,7 +950,7 @@ test "whatever fails, a deleted account leaves no game, even one started as it w
     expect count_files_containing(owner) > 0
     simulate(() => {
       _ = tasks.map_index(3, index => match index {
-        0 => ann.delete("/me")
+        0 => leave(ann, "ann password")
         1 => ann.post("/games", `{"size":"small"}`)
         else => ann.post("{played}/days", "")
       })
@@ -957,7 +958,7 @@ test "whatever fails, a deleted account leaves no game, even one started as it w
       wait(1s)
     })
 
-    if ann.get("/games").status() == 200 { expect ann.delete("/me").status() == 204 }
+    if ann.get("/games").status() == 200 { expect leave(ann, "ann password").status() == 204 }
     wait(day * 3, jumps: 20)
     expect count_files_containing(owner) == 0
     expect ann.get("/games").status() == 401 and bo.get(kept).status() == 200

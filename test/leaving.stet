@@ -51,7 +51,10 @@ fn main() {
   (ann, bo) = (sign_up("ann"), sign_up("bo"))
   for _ in 0..20 { play(ann, weeks: 52) }
   play(bo, weeks: 1)
-  _ = ann.request("/me", web.Request { method: "DELETE" })
+  _ = ann.request("/me", web.Request {
+    method: "DELETE",
+    body: :json(`{"password":"a long password"}`),
+  })
 
   // The games are deleted in the background, which has to go on after a kill.
   for seconds in 1..=8 {
