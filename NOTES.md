@@ -30,7 +30,6 @@
 - A game lasts at most 52 weeks, and can be played on after its goal is met. A player keeps at most
   20 games, and has to delete one to start another.
 - Deleting an account ends it at once, and its games are deleted afterward, in the background.
-- Wards differ in how hard they are, and nothing checks that a seed's goal can be met.
 - A household that isn't away adds one bag a day. The cart takes all of its bags, oldest first, for
   one fee.
 - A collector who set off for a door before 11:00 still knocks and talks there, and finishes a trip

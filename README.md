@@ -6,7 +6,9 @@ Households that can depend on the cart slowly learn to sort their waste.
 
 **The goal** is one whole week in which 70% of the collected waste comes sorted, 90% of the visits
 that were due end in a collection, and no lane is neglected. Get there in as few weeks as you can.
-Seven is good.
+
+Wards differ in how hard they are, and a seed's goal may be out of reach, so scores compare only on
+one seed and size. In the small ward of seed 2, ten weeks is good, and can be done without talks.
 
 A lane is **neglected** in a week if under 70% of its own due visits end in a collection, or if any of
 its households is left out: due a visit, and not collected from once.

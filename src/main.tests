@@ -581,6 +581,7 @@ test "a week that reaches both figures misses the goal if it leaves a lane behin
   })
 }
 
+// README.md calls this score good, so change them together.
 test "a plan that neglects no lane meets the goal in the same ward" with scenarios {
   with_server(() => {
     ann = sign_up("ann")
