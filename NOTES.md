@@ -1,9 +1,7 @@
 # Notes
 
 ## Open questions
-- What should happen when `cover` has a lane taken on twice, by two carts or twice by one? The ticket
-  doesn't say. Walking it twice would break rules 5 and 10, so such a plan gets 400 `lane_repeated`.
-  The other choice is to accept it, and give the lane to whichever cart is listed first.
+None.
 
 ## Rules that must always hold
 1. A cart never carries more than it holds.

@@ -116,6 +116,8 @@ then has 80 missed visits, where it had 111.
 - For that day, a covered lane belongs to the cart that took it on, in the log and in the figures. If
   the shift ends first, its missed visits are `not_reached`. A lane that nobody covers stays with the
   absent cart, and its missed visits are `absent`.
+- A covered visit moves the time that a household expects, as any collection does. So after a late one,
+  its usual visits may earn no trust for a few days.
 - A plan that's sent without `cover` has none. The map draws just the walks.
 
 Cover that can't be worked gets 400, and the standing plan stays:
@@ -127,6 +129,8 @@ Cover that can't be worked gets 400, and the standing plan stays:
 | `lane_repeated` | A lane would be taken on twice, by two carts or by one |
 
 ### Your account
+
+There's no way to reset a forgotten password, so keep yours safe.
 
 Deleting your account deletes all of its games for good, so it always takes your password. A wrong,
 empty or missing one gets 403 `bad_password`, and nothing changes. Deleting a game takes none.

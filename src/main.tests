@@ -653,6 +653,31 @@ test "cover that can't be worked is refused, and the standing plan stays" with s
   })
 }
 
+test "two carts can't cover one lane, but a cart's own lanes may be in its cover" with scenarios {
+  with_server(() => {
+    ann = sign_up("ann")
+    game = new_game(ann, `{"seed":2,"size":"medium"}`)
+    standing = set_cover(ann, game, plan_of(ann, game).walks)
+    expect standing.status() == 200
+    refused = set_cover(ann, game, [["C1-C2"], [], ["C1-C2"]])
+    expect refused.status() == 400 and refused.text_at("error") == "lane_repeated"
+    expect ann.get("{game}/plan").body == standing.body
+  })
+}
+
+test "a covered visit moves the time that a household expects" with scenarios {
+  with_server(() => {
+    ann = sign_up("ann")
+    game = new_game(ann, `{"seed":2,"size":"medium"}`)
+    _ = set_cover(ann, game, [["C1-C2"], [], []])
+    for _ in 0..2 { _ = ann.post("{game}/days", "") }
+    first = on_lane(ann.get("{game}/ward"), "C1-C2", "households.0.number").to_int()
+      else panic("that's not a number")
+    shown = fields_at(ann.get("{game}/households"), "households.{first - 1}", "recent_days expects")
+    expect shown == `["collected 07:12","collected 09:30"] "08:21"`
+  })
+}
+
 test "cover waits for an absence, and then the preview and the log show it" with scenarios {
   with_server(() => {
     ann = sign_up("ann")
