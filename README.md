@@ -31,6 +31,29 @@ week that holds such a day is judged by the 70% and the 90% alone, so nobody los
 whole goal. Games saved before plans had cover play on too, and have none until you arrange it. Earlier
 versions can't read what this one saves, so keep a backup if you may go back.
 
+### Making a backup
+
+**Never copy a running server's folder.** Its files change as they're copied, and the copy may not
+start. Stop the server with Ctrl-C or SIGTERM, and wait until it has exited. Then copy its data to a
+new folder, and start it again.
+
+    mkdir backup && cp -RLp data/. backup
+
+Keep the copy on another machine, under a name that has its date. It holds the players' password
+hashes, so keep it private.
+
+### Restoring a backup
+
+Stop the server in the same way. Move its data aside, if it still has any, and put a copy of the backup
+in its place. Never mix the two folders' files.
+
+    mv data "data.replaced.$(date +%s)"
+    mkdir data && cp -RLp backup/. data
+
+Start the server, and check that a player can log in. Everything is as it was when the backup was made,
+so later play is lost, and games and accounts that were deleted since then are back. If your data is
+in another folder, by DATA or by a link, use that folder's path in place of `data`.
+
 ## Playing
 
 Sign up, and start a game. Put the token and the id from the replies in TOKEN and ID.
@@ -232,5 +255,6 @@ every knock and trip, and works out each lane's days and weeks door by door. Oth
 each reply shows, the mornings' weather and waste, that a valid request is accepted, that a stranger
 can't tell what you've played, that a deleted account's games are erased, simultaneous requests,
 crashes and disk faults. On the built server, they play a year of the worst plan and of the longest
-cover, play on from games that were saved before lanes had figures and before plans had cover, and
-delete an account of 20 large, finished games within 256 MB.
+cover, play on from games that were saved before lanes had figures and before plans had cover, make
+and restore a backup by the steps above, and delete an account of 20 large, finished games within
+256 MB.
