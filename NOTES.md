@@ -12,7 +12,8 @@ None.
 6. A weekly report adds up what happened on its days, and nothing else.
 7. Nobody else can see or change my game, and a day that I've played is never lost or rewritten.
 8. A saved game only goes forward: its habits, bags and books change only by playing days.
-9. A deleted account's games are all deleted, and no one change deletes more than one game.
+9. A deleted account's games are all deleted. No one change deletes more than one game, or more than
+   a week of its days.
 10. The lanes add up to the ward. For any day or week that has lane figures, their counts, weights and
     fees sum to exactly its totals.
 11. No week that has lane figures meets the goal while a lane is neglected in it.

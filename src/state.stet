@@ -7,6 +7,7 @@ import ./game { Day, Game }
 import ./played { play_days }
 
 const max_games = 20
+const max_days_removed = 7  // by one change
 
 // A game's key is its player and its id, and a day's key adds its number. The days' records are
 // large and seldom read, so they aren't kept in memory.
@@ -51,7 +52,8 @@ pub State is saved_state.Stored {
       tx.keeps_rule("a played day stands for as long as its game does", history_stands)
     proved require kept_history_stands
 
-    // A change holds every row that it removes in memory, and a game's days can take 20 MB.
+    // A change holds every row that it removes in memory, and a full server has little to spare.
+    // A game can take 10 MB, and its days 20 MB more.
     one_at_most = games.all_changes(
       before.games,
       (key, _, now) => now is not none
@@ -59,6 +61,10 @@ pub State is saved_state.Stored {
     )
     kept_one_at_most = tx.keeps_rule("a change deletes at most one game", one_at_most)
     proved require kept_one_at_most
+
+    few_days = before.days.size() - days.size() <= max_days_removed
+    kept_few_days = tx.keeps_rule("a change removes at most a week of days", few_days)
+    proved require kept_few_days
 
     viewer = access.writer_for(tx)
     go_forward = games.all_changes(before.games, (_, was, now) => goes_forward(viewer, was, now))

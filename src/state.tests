@@ -89,6 +89,28 @@ test "a change deletes at most one game, even if it adds others" {
   expect if deleted <= 1 { refused is none } else { refused == "a change deletes at most one game" }
 }
 
+test "a change removes at most a week of days" {
+  played = each(0, 1, 7, 8, 30)
+  var before = State {}
+  save_play(edit before, "ann", sample, played)
+  refused = refusal_from(before, "ann", state => {
+    state.games.remove(("ann", "0"))
+    _ = state.days.remove_range(:under(("ann", "0")))
+  })
+
+  expect if played <= 7 {
+    refused is none
+  } else {
+    refused == "a change removes at most a week of days"
+  }
+}
+
+test "a game of any length can be deleted within the rules" {
+  var before = State {}
+  save_play(edit before, "ann", sample, each(0, 1, 7, 8, 364))
+  expect refusal_from(before, "ann", state => state.remove_game("ann", "0")) is none
+}
+
 test "a saved game can be replanned and played on" {
   saved = played_on(sample, 1)
   expect is_allowed("ann", state => put_game(edit state, with_talks(saved)))
