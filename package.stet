@@ -8,5 +8,5 @@ limits src/main.stet
   may edit ($DATA or data) including $MORE_DATA
   // Every route has to be proved to keep the store's rules.
   nobody may use saved_state.Tx.skip_proof
-  // These let a change be made in another player's name, which is only for deleting their account.
-  only src/accounts may use saved_state.Database.background, saved_state.Tx.act_for
+  // These let a change be made in another player's name, which is only for deleting their data.
+  only src/clean_up may use saved_state.Database.background, saved_state.Tx.act_for

@@ -14,14 +14,6 @@ pub fn add_routes(edit router: http.Router<Text>) {
     group.write("POST /login", log_in)
     group.write("DELETE /me", leave)
   })
-
-  // A removed player's games are deleted in their name, each in a change of its own.
-  database.background(edit router, operator => {
-    members.clean_up_removed(operator, database, (state, tx, player) => {
-      tx.act_for(operator, player)
-      state.remove_next_game(tx.user_id)
-    })
-  })
 }
 
 // server/members limits these two itself.

@@ -1,4 +1,5 @@
 // The routes that start, list and delete a player's games.
+import error
 import json { Json }
 import server/http { Created, Reply, Request, Response, SignedIn }
 import server/private_rows { Private }
@@ -93,8 +94,8 @@ fn show(caller: SignedIn<Text>, request: Request, id: Str) -> GameView {
 
 fn delete(caller: SignedIn<Text>, request: Request, id: Str) -> Response {
   database.write(request, caller, (state, tx) => {
-    viewer = access.writer_for(tx)
-    _ = access.game(state, viewer, id)  // This fails unless the viewer has such a game.
+    if not state.games.has(access.writer_for(tx).key(id)) { fail error.not_found() }
+    tx.allow_when_full()
     state.remove_game(tx.user_id, id)
     http.empty(204)
   })

@@ -13,6 +13,7 @@ import server/saved_state
 import server/saved_state_disk
 import ./access
 import ./accounts
+import ./clean_up
 import ./games
 import ./planning
 import ./playing
@@ -29,6 +30,7 @@ fn add_routes(edit router: http.Router<Text>) {
   games.add_routes(edit router)
   planning.add_routes(edit router)
   playing.add_routes(edit router)
+  clean_up.add_tasks(edit router)
   router.health("/healthz", () => true)
 }
 

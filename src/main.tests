@@ -1,5 +1,6 @@
 // These tests run the real server on a simulated network, disk and clock.
 import json
+import runtime
 import tasks
 import server/access_test { Customer }
 import server/request_search
@@ -122,6 +123,75 @@ test "when two requests delete the same game, only one succeeds" with scenarios 
     statuses = simulate(only: [], () => tasks.map_index(2, _ => ann.delete(game).status()))
     expect statuses.has(204) and statuses.has(404) and ann.get(game).status() == 404
   })
+}
+
+test "a deleted game is gone at once, and makes way for another of the 20" with scenarios {
+  with_server(() => {
+    ann = sign_up("ann")
+    games = List.filled_by(20, _ => new_game(ann))
+    for _ in 0..5 { _ = ann.post("{games[0]}/weeks", "") }
+    expect ann.post("/games", `{}`).status() == 409
+    expect ann.delete(games[0]).status() == 204
+    for page in ["", "/log?day=1", "/log?day=35"] {
+      expect ann.get("{games[0]}{page}").status() == 404
+    }
+
+    expect ann.delete(games[0]).status() == 404 and ann.get("/games").int_at("games.size") == 19
+    expect ann.post("/games", `{}`).status() == 201
+  })
+}
+
+fn is_on_disk(game: Text) -> Bool { count_files_containing(game.trim_prefix("/games/")) > 0 }
+
+test "while memory is short, a game and an account can be deleted and erased" with scenarios {
+  with_server(() => {
+    (ann, bo) = (sign_up("ann"), sign_up("bo"))
+    (first, second, kept) = (new_game(ann), new_game(bo), new_game(ann))
+    for _ in 0..2 {
+      _ = ann.post("{first}/weeks", "")
+      _ = bo.post("{second}/weeks", "")
+    }
+
+    runtime.simulate_memory_shortage(true)
+    expect ann.post("{kept}/days", "").status() == 507
+    expect ann.delete(first).status() == 204 and leave(bo, "bo password").status() == 204
+    wait(day * 3)
+    expect [first, second, kept].map(is_on_disk) == [false, false, true]
+  })
+}
+
+// This runs many times, each with a different crash, power loss or disk fault inside `simulate`.
+test "whatever fails, a game has all of its days or is erased, even as it's played" with scenarios {
+  with_server(() => {
+    ann = sign_up("ann")
+    (doomed, kept) = (new_game(ann), new_game(ann))
+    for game in [doomed, doomed, kept] { _ = ann.post("{game}/weeks", "") }
+    expect is_on_disk(doomed)
+    replies = simulate(() => {
+      sent = tasks.map_index(3, index => match index {
+        0 => ann.delete(doomed)
+        1 => ann.post("{doomed}/days", "")
+        else => ann.post("{kept}/days", "")
+      })
+
+      wait(1s)
+      sent
+    })
+
+    if ann.get(doomed).status() == 200 {
+      expect replies[0].end is not :status(204) and has_every_day(ann, doomed, at_least: 14)
+      expect ann.delete(doomed).status() == 204
+    }
+
+    wait(day * 3, jumps: 20)
+    expect not is_on_disk(doomed) and has_every_day(ann, kept, at_least: 7)
+  })
+}
+
+fn has_every_day(player: TestClient, game: Str, at_least: Int) -> Bool {
+  days = player.get(game).int_at("days_played")
+  days >= at_least
+    and every number in 1..=days { player.get("{game}/log?day={number}").status() == 200 }
 }
 
 data SentPlan is json.Json {

@@ -10,24 +10,44 @@ const max_games = 20
 const max_days_removed = 7  // by one change
 
 // A game's key is its player and its id, and a day's key adds its number. The days' records are
-// large and seldom read, so they aren't kept in memory.
+// large and seldom read, so they aren't kept in memory. `erasing` has the deleted games whose days
+// are still to be erased, each with the time of its next turn.
 pub type State {
   pub games: store.Table<(Text, Text), Private<Game>> = store.Table(),
   pub days: store.Table<(Text, Text, Int), Private<Day>, store.OnDisk> = store.Table(),
+  pub erasing: store.Table<(Text, Text), Moment, store.InMemory, ErasingIndexes> = store.Table(),
 }
 
 pub State is store.Tables
+
+pub data ErasingIndexes { due: store.Due }
+
+pub ErasingIndexes is store.Indexes<(Text, Text), Moment> {
+  fn add_keys(edit self, _key: (Text, Text), turn: Moment) { @due.add(turn) }
+}
 
 pub const database = saved_state.Database<State>.new()
 
 pub fn State.remove_game(edit self, player: Str, id: Str) {
   @games.remove((player, id))
-  for key in @days.keys_in(:under((player, id))) { @days.remove(key) }
+  @erasing.put((player, id), Moment.epoch())  // That's due at once, whatever the clock says.
+}
+
+// Erases the next few days of a game in `erasing`, and then lets the other games have a turn.
+pub fn State.erase_some_days(edit self, player: Str, id: Str) {
+  if @games.has((player, id)) { panic("only a deleted game is being erased") }
+  for key in @days.all().under((player, id)).limit(max_days_removed).keys() { @days.remove(key) }
+  if @days.count_under((player, id)) == 0 {
+    @erasing.remove((player, id))
+  } else {
+    _ = @erasing.update((player, id), turn => { turn += 1ms })
+  }
 }
 
 // Deletes one of a removed player's games, and returns false if there are none left.
 pub fn State.remove_next_game(edit self, player: Str) -> Bool {
-  State { games: _, days: _ } = self  // A new table won't compile until it's listed here.
+  // A new table won't compile until it's listed here.
+  State { games: _, days: _, erasing: _ } = self
   [(_, id)] = @games.all().under(player).limit(1).keys() else return false
   @remove_game(player, id)
   true
@@ -37,11 +57,15 @@ pub State is saved_state.Stored {
   keeps_members = true
 
   fn rules(before: State, after: State, edit tx: Tx) {
-    State { games, days } = after  // A new table won't compile until it's listed here.
+    State { games, days, erasing } = after  // A new table won't compile until it's listed here.
 
     own_games = games.all_changes(before.games, ((player, _), _, row) => is_own(tx, player, row))
     own_days = days.all_changes(before.days, ((player, _, _), _, row) => is_own(tx, player, row))
-    kept_own = tx.keeps_rule("a player can change only their own games", own_games and own_days)
+    own_erasing = erasing.all_changes(before.erasing, ((player, _), _, _) => player == tx.user_id)
+    kept_own = tx.keeps_rule(
+      "a player can change only their own games",
+      own_games and own_days and own_erasing,
+    )
     proved require kept_own
 
     history_stands = days.all_changes(
@@ -71,7 +95,6 @@ pub State is saved_state.Stored {
     kept_forward = tx.keeps_rule("a saved game only goes forward", go_forward)
     proved require kept_forward
 
-    // A record is added only with its day, and doesn't outlast its game.
     no_stray_days = days.all_changes(
       before.days,
       ((player, id, number), was, _) => was is not none
@@ -79,11 +102,25 @@ pub State is saved_state.Stored {
           < number
           <= after.days_played(viewer, (player, id)),
     )
-    no_days_left = games.all_changes(
-      before.games,
+    tx.guard_rule("a record is added only with its day", no_stray_days)
+
+    is_listed =
+      games.all_changes(before.games, (key, _, now) => now is not none or erasing.has(key))
+    stays_listed = erasing.all_changes(
+      before.erasing,
       (key, _, now) => now is not none or days.count_under(key) == 0,
     )
-    tx.guard_rule("only a saved game's days have records", no_stray_days and no_days_left)
+    kept_listed = tx.keeps_rule(
+      "a deleted game is listed until its days are erased",
+      is_listed and stays_listed,
+    )
+    proved require kept_listed
+
+    tx.guard_rule(
+      "only a deleted game is being erased",
+      erasing.all_changes(before.erasing, (key, _, now) => now is none or not games.has(key))
+        and games.all_changes(before.games, (key, _, now) => now is none or not erasing.has(key)),
+    )
 
     // This one is only proved, since checking it would play each day twice.
     proved require tx.skips_proof or new_days_were_played(viewer, before, after)

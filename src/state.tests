@@ -65,6 +65,7 @@ test "a player can change only their own games" {
   expect refusal("bo", state => add_game(edit state, "ann", 1)) == rule
   expect refusal("bo", state => state.games.insert(("bo", "1"), Private("ann", sample))) == rule
   expect refusal("bo", state => add_day(edit state, "ann", 2)) == rule
+  expect refusal("bo", state => state.erasing.put(("ann", "1"), Moment.epoch())) == rule
   expect refusal("bo", state => state.days.insert(("bo", "0", 1), Private("ann", first_day())))
     == rule
 }
@@ -94,7 +95,7 @@ test "a change removes at most a week of days" {
   var before = State {}
   save_play(edit before, "ann", sample, played)
   refused = refusal_from(before, "ann", state => {
-    state.games.remove(("ann", "0"))
+    state.remove_game("ann", "0")
     _ = state.days.remove_range(:under(("ann", "0")))
   })
 
@@ -105,10 +106,23 @@ test "a change removes at most a week of days" {
   }
 }
 
-test "a game of any length can be deleted within the rules" {
-  var before = State {}
-  save_play(edit before, "ann", sample, each(0, 1, 7, 8, 364))
-  expect refusal_from(before, "ann", state => state.remove_game("ann", "0")) is none
+test "a game of any length can be deleted and erased within the rules, and harms no other" {
+  var state = State {}
+  days = each(0, 1, 7, 8, 364)
+  save_play(edit state, "ann", sample, days)
+  save_play(edit state, "ann0", sample, 1)
+  add_game(edit state, "ann", 1)
+  state.days.put(("ann", "00", 1), Private("ann", first_day()))
+  expect refusal_from(state, "ann", next => next.remove_game("ann", "0")) is none
+  state.remove_game("ann", "0")
+  for _ in 0..max(days.ceil_div(7), 1) {
+    expect state.erasing.all().keys() == [("ann", "0")]
+    expect refusal_from(state, "ann", next => next.erase_some_days("ann", "0")) is none
+    state.erase_some_days("ann", "0")
+  }
+
+  expect state.erasing.size() == 0 and state.games.all().keys() == [("ann", "1"), ("ann0", "0")]
+  expect state.days.all().keys() == [("ann", "00", 1), ("ann0", "0", 1)]
 }
 
 test "a saved game can be replanned and played on" {
@@ -135,15 +149,35 @@ test "an older game, a fresh one or one with another past can't take a saved gam
   }) == rule
 }
 
-test "only a saved game's days have records" {
-  rule = "only a saved game's days have records"
+test "a record is added only with its day" {
+  rule = "a record is added only with its day"
   expect refusal("ann", state => add_day(edit state, "ann", each(0, 2))) == rule
   expect refusal("bo", state => add_day(edit state, "bo", 1)) == rule
-  expect refusal("ann", state => state.games.remove(("ann", "0"))) == rule
   expect refusal("ann", state => {
     save_play(edit state, "ann", played_on(sample, 1), 1)
     add_day(edit state, "ann", 3)
   }) == rule
+}
+
+// Ann has deleted her game of this many days, and none of them has been erased yet.
+fn after_deleting(days: Size) -> State {
+  var state = State {}
+  save_play(edit state, "ann", sample, days)
+  state.remove_game("ann", "0")
+  state
+}
+
+test "a deleted game is listed until its days are erased" {
+  rule = "a deleted game is listed until its days are erased"
+  expect refusal("ann", state => state.games.remove(("ann", "0"))) == rule
+  expect refusal_from(after_deleting(1), "ann", state => state.erasing.remove(("ann", "0"))) == rule
+  expect refusal_from(after_deleting(0), "ann", state => state.erasing.remove(("ann", "0"))) is none
+}
+
+test "only a deleted game is being erased" {
+  rule = "only a deleted game is being erased"
+  expect refusal("ann", state => state.erasing.put(("ann", "0"), Moment.epoch())) == rule
+  expect refusal_from(after_deleting(1), "ann", state => put_game(edit state, sample)) == rule
 }
 
 test "a new game has no days played" {
@@ -167,5 +201,6 @@ test "a removed player's games are deleted, and nobody else's are" {
 
   add_game(edit state, "ann", 1)
   expect List.filled_by(3, _ => state.remove_next_game("ann")) == [true, true, false]
+  for (player, id) in state.erasing.all().keys() { state.erase_some_days(player, id) }
   expect state.games.all().keys() == [("bo", "0")] and state.days.all().keys() == [("bo", "0", 1)]
 }
