@@ -23,6 +23,7 @@ None.
 14. Playing never changes the standing plan.
 15. No account is deleted without its password.
 16. Deleting one game never harms another, and a game that I can still see has all of its days.
+17. However full play has made the server, I can delete my games, and that makes room.
 
 ## Other rules that a player would notice
 - A game has one player. A class can start from one seed, and then everyone gets the same ward and the
@@ -30,6 +31,8 @@ None.
 - A game lasts at most 52 weeks, and can be played on after its goal is met. A player keeps at most
   20 games, and has to delete one to start another.
 - Deleting an account ends it at once, and its games are deleted afterward, in the background.
+- The room for games is shared by all players, and whoever plays first gets it. On a full server, a
+  change that makes a game no larger is still saved, and a week that doesn't fit is refused whole.
 - A deleted game is gone at once, and no longer counts toward the 20. Its days are erased afterward,
   in the background, and that goes on after a restart.
 - A household that isn't away adds one bag a day. The cart takes all of its bags, oldest first, for

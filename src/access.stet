@@ -37,7 +37,7 @@ fn Viewer.open<T>(self, row: Private<T>) -> read T {
 pub fn map_games<T: Owned>(state: State, viewer: Viewer, describe: fn(Str, Game) -> T) -> List<T> {
   var described = List<T>()
   for row in state.games.all().under(viewer.reader.owner) {
-    described.push(describe(row.key().1, viewer.open(row.value())))
+    described.push(row.read(game => describe(row.key().1, viewer.open(game))))
   }
 
   described

@@ -2,11 +2,11 @@
 import error
 import json { Json }
 import server/http { Created, Reply, Request, Response, SignedIn }
-import server/private_rows { Private }
 import server/verbs { Verbs }
 import ./access
 import ./game { Game }
 import ./lanes { goal_lane_served_percent, is_looked_after }
+import ./room { room_for_games }
 import ./state { database }
 import ./views { MorningView }
 import ./ward { Seed, WardSize }
@@ -73,9 +73,10 @@ data NewGame is Json { seed: Seed? = none, size: WardSize = :medium }
 
 fn create(caller: SignedIn<Text>, request: Request, new: NewGame) -> Response {
   game = Game(new.seed else Seed(Random.below(1_000_000)), new.size)
+  room = room_for_games()
   database.write(request, caller, (state, tx) => {
     id = tx.new_id()
-    state.games.insert(access.writer_for(tx).key(id), Private(tx.user_id, game))
+    state.add_game(tx.user_id, id, game, room)
     Created(game_view(id, game)).respond()
   })
 }

@@ -17,10 +17,12 @@ import ./clean_up
 import ./games
 import ./planning
 import ./playing
+import ./room { room_for_games }
 import ./state { database }
 
 // With the claims in access.stet, this says that a saved row can only be read for its player.
 claim never uses private_rows.read_as except [access.viewer_for, access.writer_for]
+claim never uses private_rows.Private.read_for_index except [state.GameIndexes.add_keys]
 
 // With the claim on `leave`, this says that no account is deleted without its password.
 claim never uses members.remove_account except [accounts.leave]
@@ -52,6 +54,9 @@ fn main() {
   // Check the settings first, since opening the data may upgrade it, and that can't be undone.
   http_config.validate(host)
   with saved_state.Store = saved_state_disk.open(database) {
+    (taken, room) = (database.state().bytes_of_games(), room_for_games())
+    Log.line("games: they take {taken >> 20} MB, and may take {room.bytes >> 20} MB")
+
     // Up to four cores serve requests. They share what's provided above, and each has its own
     // copy of anything that's created inside this call.
     cores.each(config.core_count(port), _ => {

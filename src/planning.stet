@@ -4,13 +4,13 @@
 import error
 import json { Json }
 import server/http { Request, Response, SignedIn }
-import server/private_rows { Private }
 import server/verbs { Verbs }
 import ./access
 import ./clock { shift_end, shift_start, time_text }
 import ./game { Game }
 import ./map
 import ./plan { Leg, legs_by_name, PlanError }
+import ./room { room_for_games }
 import ./state { database }
 import ./ward { early_leaving_time, late_opening_time, LaneKind, Routine, Ward }
 
@@ -94,16 +94,16 @@ fn show_plan(caller: SignedIn<Text>, request: Request, id: Str) -> PlanView {
 }
 
 fn set_plan(caller: SignedIn<Text>, request: Request, id: Str, wanted: PlanView) -> Response {
+  room = room_for_games()
   database.write(request, caller, (state, tx) => {
-    viewer = access.writer_for(tx)
-    var game = access.game(state, viewer, id)
+    var game = access.game(state, access.writer_for(tx), id)
     walks = read_legs(game.ward, wanted.walks, "walk")
     cover = wanted.cover.map(named => read_legs(game.ward, named, "cover"))
     game.replan(walks, wanted.talks.map(number => Size(number - 1)), cover) catch e {
       return refusal(game.ward, e)
     }
 
-    state.games.put(viewer.key(id), Private(tx.user_id, game))
+    state.save_game(tx.user_id, id, game, room)
     http.json_of(200, plan_view(game))
   })
 }

@@ -8,6 +8,7 @@ import server/verbs { Verbs }
 import ./access
 import ./game { Game, YearIsOver }
 import ./played { play_days, Played }
+import ./room { Room, room_for_games }
 import ./state { database, State }
 import ./views { DayLog, HouseholdView, WeekLanes, WeekReport }
 import ./weeks { days_per_week }
@@ -23,23 +24,25 @@ pub fn add_routes(edit router: http.Router<Text>) {
 }
 
 fn play_day(caller: SignedIn<Text>, request: Request, id: Str) -> Response {
+  room = room_for_games()
   database.write(request, caller, (state, tx) => {
     played = play(access.game(state, access.writer_for(tx), id), 1)
     summary = views.day_summary(played.days[0])
-    save(edit state, tx, id, played)
+    save(edit state, tx, id, played, room)
     Created(summary).respond()
   })
 }
 
 // Plays what's left of the week under the standing plan.
 fn play_week(caller: SignedIn<Text>, request: Request, id: Str) -> Response {
+  room = room_for_games()
   database.write(request, caller, (state, tx) => {
     game = access.game(state, access.writer_for(tx), id)
     days_left = days_per_week - game.days_played() % days_per_week
     played = play(game, days_left)
     reports = views.week_reports(played.game.ward.streets, played.game.weeks())
     report = reports.last() else panic("a week was just played")
-    save(edit state, tx, id, played)
+    save(edit state, tx, id, played, room)
     Created(report).respond()
   })
 }
@@ -50,9 +53,9 @@ fn play(take game: Game, count: Size) -> Played {
   }
 }
 
-fn save(edit state: State, tx: Tx, id: Str, take played: Played) {
+fn save(edit state: State, tx: Tx, id: Str, take played: Played, room: Room) {
   Played { game, days } = take played
-  state.games.put((tx.user_id, id), Private(tx.user_id, game))
+  state.save_game(tx.user_id, id, game, room)
   for day in take days {
     state.days.insert((tx.user_id, id, day.number), Private(tx.user_id, day))
   }

@@ -1,10 +1,13 @@
 // The stored data, and the rules that every change to it follows.
+import bytes
+import error
 import server/private_rows { Private }
 import server/saved_state { Tx }
 import server/store
 import ./access { Viewer }
 import ./game { Day, Game }
 import ./played { play_days }
+import ./room { Room }
 
 const max_games = 20
 const max_days_removed = 7  // by one change
@@ -13,12 +16,24 @@ const max_days_removed = 7  // by one change
 // large and seldom read, so they aren't kept in memory. `erasing` has the deleted games whose days
 // are still to be erased, each with the time of its next turn.
 pub type State {
-  pub games: store.Table<(Text, Text), Private<Game>> = store.Table(),
+  // Other modules can only save a game through the methods below, which keep it within the room.
+  pub readonly games: store.Table<(Text, Text), Private<Game>, store.InMemory, GameIndexes> =
+    store.Table(),
   pub days: store.Table<(Text, Text, Int), Private<Day>, store.OnDisk> = store.Table(),
   pub erasing: store.Table<(Text, Text), Moment, store.InMemory, ErasingIndexes> = store.Table(),
 }
 
 pub State is store.Tables
+
+// Every game has the same key here, so the store keeps one total of their sizes.
+pub data GameIndexes { memory: store.Index<Text> }
+
+pub GameIndexes is store.Indexes<(Text, Text), Private<Game>> {
+  fn add_keys(edit self, _key: (Text, Text), row: Private<Game>) {
+    size = bytes.memory_size(row.read_for_index(@memory)) else panic("a game is plain data")
+    @memory.add_amount("all", Size(size))
+  }
+}
 
 pub data ErasingIndexes { due: store.Due }
 
@@ -27,6 +42,32 @@ pub ErasingIndexes is store.Indexes<(Text, Text), Moment> {
 }
 
 pub const database = saved_state.Database<State>.new()
+
+// This goes by the saved games alone. The process's own figure also moves with its caches and with
+// each restart, so by that one, deleting a game might make no room.
+pub fn State.bytes_of_games(self) -> Size { @games.sum_by(it => it.memory, "all") }
+
+pub fn State.add_game(edit self, player: Str, id: Str, take game: Game, room: Room) {
+  taken = @bytes_of_games()
+  @games.insert((player, id), Private(player, game))
+  @refuse_growth(taken, room)
+}
+
+pub fn State.save_game(edit self, player: Str, id: Str, take game: Game, room: Room) {
+  taken = @bytes_of_games()
+  @games.put((player, id), Private(player, game))
+  @refuse_growth(taken, room)
+}
+
+// Failing undoes the whole change.
+fn State.refuse_growth(self, taken_before: Size, room: Room) {
+  if @bytes_of_games() > max(room.bytes, taken_before) {
+    fail error.with_client_message(
+      error.new(507, "games have filled their share of the memory limit", code: "memory"),
+      "The server is full. Delete a game to make room.",
+    )
+  }
+}
 
 pub fn State.remove_game(edit self, player: Str, id: Str) {
   @games.remove((player, id))
@@ -119,7 +160,8 @@ pub State is saved_state.Stored {
     tx.guard_rule(
       "only a deleted game is being erased",
       erasing.all_changes(before.erasing, (key, _, now) => now is none or not games.has(key))
-        and games.all_changes(before.games, (key, _, now) => now is none or not erasing.has(key)),
+        and (erasing.size() == 0  // This spares most changes a copy of their game.
+          or games.all_changes(before.games, (key, _, now) => now is none or not erasing.has(key))),
     )
 
     // This one is only proved, since checking it would play each day twice.

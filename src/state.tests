@@ -204,3 +204,66 @@ test "a removed player's games are deleted, and nobody else's are" {
   for (player, id) in state.erasing.all().keys() { state.erase_some_days(player, id) }
   expect state.games.all().keys() == [("bo", "0")] and state.days.all().keys() == [("bo", "0", 1)]
 }
+
+type Slot = Int where 0 <= it <= 2
+type Step = start(Slot) | play(Slot) | replan(Slot) | delete(Slot)
+
+fn saved_game(state: State, id: Str) -> Game? {
+  viewer = access.writer_for(saved_state.fake_tx("ann", Moment.epoch()))
+  access.game(state, viewer, id) catch _ { return none }
+}
+
+fn bytes_of(game: Game?) -> Int {
+  bytes.memory_size(game else return 0) else panic("a game is plain data")
+}
+
+// The room is for one new game, and up to 64 KB more.
+test "a game is saved just if it fits, and deleting one gives back all that it took" (
+  steps: List<Step>,
+  spare: u16,
+) {
+  room = Room.within(Size(5 * (bytes_of(sample) + spare)))
+  var state = State {}, taken = 0
+  for step in steps {
+    (:start(slot) | :play(slot) | :replan(slot) | :delete(slot)) = step
+    (id, was) = ("{slot}", saved_game(state, "{slot}"))
+    now: Game? = match step {
+      :start(_) => if was is none { sample } else { continue }
+      :play(_) => played_on(was else continue, 1)
+      :replan(_) => with_talks(was else continue)
+      :delete(_) => none
+    }
+
+    wanted = taken - bytes_of(was) + bytes_of(now)
+    var next = copy state
+    is_saved = {
+      match now {
+        none => next.remove_game("ann", id)
+        some(game) if was is none => next.add_game("ann", id, game, room)
+        some(game) => next.save_game("ann", id, game, room)
+      }
+
+      true
+    } catch error.Error { status: 507, .. } {
+      false
+    }
+
+    expect is_saved == (wanted <= room.bytes)
+    if is_saved {
+      state = next
+      taken = wanted
+    }
+
+    expect state.bytes_of_games() == taken
+  }
+}
+
+test "games that are already over the room can shrink, but not grow" {
+  var state = State {}
+  put_game(edit state, with_talks(sample))
+  state.save_game("ann", "0", sample, Room.within(0))
+  expect state.save_game("ann", "0", with_talks(sample), Room.within(0)) fails error.Error {
+    status: 507,
+    ..,
+  }
+}
