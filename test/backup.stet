@@ -21,13 +21,15 @@ fn start() -> exec.Child {
   server
 }
 
-fn run(commands: Str) { _ = exec.output(exec.any_shell("sh", "set -e\n{commands}")) }
+fn run(line: Str) { _ = exec.output(exec.any_shell("sh", line)) }
 
 // Runs the indented lines of the section that has this heading.
 fn follow(heading: Str) {
   (_, after) = readme.cut_text("\n### {heading}\n")
   (section, _) = (after else panic("README.md has no section on {heading}")).cut_text("\n#")
-  run(section.lines().filter(line => line.starts_with("    ")).join("\n"))
+  for line in section.lines() {
+    if line.starts_with("    ") { run(line) }
+  }
 }
 
 fn main() {
