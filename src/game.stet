@@ -102,6 +102,7 @@ pub fn Game.replan(
 ) {
   claim succeeds == is_workable(@ward, old walks, talks, old cover)
   claim if fails { identical(self, old self) }
+  claim @follows(old self)
   claim if succeeds {
     @plan.walks == old walks
       and @plan.cover == (old cover else [])

@@ -54,6 +54,9 @@ pub fn State.add_game(edit self, player: Str, id: Str, take game: Game, room: Ro
 }
 
 pub fn State.save_game(edit self, player: Str, id: Str, take game: Game, room: Room) {
+  claim identical(@games.row((player, id)), some(Private(player, old game)))
+  claim @games.differs_only_at(old @games, (player, id))
+
   taken = @bytes_of_games()
   @games.put((player, id), Private(player, game))
   @refuse_growth(taken, room)
@@ -77,7 +80,11 @@ pub fn State.remove_game(edit self, player: Str, id: Str) {
 // Erases the next few days of a game in `erasing`, and then lets the other games have a turn.
 pub fn State.erase_some_days(edit self, player: Str, id: Str) {
   if @games.has((player, id)) { panic("only a deleted game is being erased") }
-  for key in @days.all().under((player, id)).limit(max_days_removed).keys() { @days.remove(key) }
+  for done, (_, _, number) in @days.all().under((player, id)).limit(max_days_removed).keys() {
+    invariant @days.count_in(:all) >= (old @days).count_in(:all) - done
+    @days.remove((player, id, number))
+  }
+
   if @days.count_under((player, id)) == 0 {
     @erasing.remove((player, id))
   } else {
@@ -117,8 +124,7 @@ pub State is saved_state.Stored {
       tx.keeps_rule("a played day stands for as long as its game does", history_stands)
     proved require kept_history_stands
 
-    // A change holds every row that it removes in memory, and a full server has little to spare.
-    // A game can take 10 MB, and its days 20 MB more.
+    // A change holds every row that it removes in memory, and a game can take 10 MB.
     one_at_most = games.all_changes(
       before.games,
       (key, _, now) => now is not none
@@ -126,10 +132,6 @@ pub State is saved_state.Stored {
     )
     kept_one_at_most = tx.keeps_rule("a change deletes at most one game", one_at_most)
     proved require kept_one_at_most
-
-    few_days = before.days.size() - days.size() <= max_days_removed
-    kept_few_days = tx.keeps_rule("a change removes at most a week of days", few_days)
-    proved require kept_few_days
 
     viewer = access.writer_for(tx)
     go_forward = games.all_changes(before.games, (_, was, now) => goes_forward(viewer, was, now))
@@ -144,6 +146,14 @@ pub State is saved_state.Stored {
           <= after.days_played(viewer, (player, id)),
     )
     tx.guard_rule("a record is added only with its day", no_stray_days)
+
+    // This one is only proved, since checking it would play each day twice.
+    proved require tx.skips_proof or new_days_were_played(viewer, before, after)
+
+    // A game's days can take 20 MB, which is too much for one change on a full server.
+    few_days = before.days.size() - days.size() <= max_days_removed
+    kept_few_days = tx.keeps_rule("a change removes at most a week of days", few_days)
+    proved require kept_few_days
 
     is_listed =
       games.all_changes(before.games, (key, _, now) => now is not none or erasing.has(key))
@@ -163,9 +173,6 @@ pub State is saved_state.Stored {
         and (erasing.size() == 0  // This spares most changes a copy of their game.
           or games.all_changes(before.games, (key, _, now) => now is none or not erasing.has(key))),
     )
-
-    // This one is only proved, since checking it would play each day twice.
-    proved require tx.skips_proof or new_days_were_played(viewer, before, after)
 
     tx.guard_rule(
       "a player's games are within the quota",
