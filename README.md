@@ -22,14 +22,38 @@ It listens on 127.0.0.1:8080 and keeps its data in data/. HOST, PORT and DATA ch
 
 The server is meant for the cooperative's own network, so don't open it to strangers. Anyone who can
 reach it may sign up and keep 20 games, and nothing limits the number of players or how often they
-write. A year in a large ward takes about 19 MB of disk and 3 MB of memory, or 10 MB of memory if most
-of its bags are never collected.
+write. A year in a large ward takes about 19 MB of disk, and a share of
+[the memory](#when-the-server-is-full).
 
 **Games saved before lanes had figures** play on, but their earlier days' logs have `"lanes": null`. A
 week that holds such a day is judged by the 70% and the 90% alone, so nobody loses a win. Its
 `neglected_lanes` is null, and asking for its lanes gets 409 `no_lane_figures`. Later weeks have the
 whole goal. Games saved before plans had cover play on too, and have none until you arrange it. Earlier
 versions can't read what this one saves, so keep a backup if you may go back.
+
+### When the server is full
+
+`STET_MEMORY` sets the server's memory limit, as in `STET_MEMORY=256M`. Without it, the limit is the
+container's or the machine's memory. Games may take a fifth of that between them. A year in a large ward
+counts as about 1.8 MB, or 7 MB if most of its bags are never collected, so 256M holds 29 or 7 of them.
+
+Beyond that, starting a game, playing or saving a longer plan gets 507 `memory`, and nothing changes.
+Players can still log in, list and read their games, and delete any of them or their account. A deleted
+game's room can be used at once. A busy server may refuse any request for a moment, so try again.
+
+**The smallest limit at which this holds is 160M.** At 128M, games could still be deleted, but the room
+couldn't always be used for a whole year.
+
+**A folder can be too full already,** if an earlier version filled it or you've lowered the limit. Then
+even logging in and deleting may be refused. Each start logs how full it is:
+
+    games: they take 124 MB, and may take 51 MB
+
+1. Stop the server, and start it with twice the limit that the folder was filled under. If this machine
+   hasn't that much memory, move the folder to one that has, as you would a backup.
+2. Keep that limit if you can, or raise it to over five times what the games take, so that play can go on.
+3. Otherwise, have players delete games or accounts. Restart to see the new figure, and go back to the
+   old limit once the games take under a fifth of it.
 
 ### Making a backup
 
@@ -235,25 +259,31 @@ goal is only tested too: that a win takes a whole week with 70% sorted and 90% s
 enough week does win.
 
 These are proved for every route, and for any that's added. They trust sign-in and the store.
-- A saved game or day can only be read or changed for its own player.
+- A saved game or day can only be read or changed for its own player, apart from measuring a game's size.
 - A day's record, which holds its lanes' figures, is never rewritten, or removed while its game is
   there.
 - Only `DELETE /me` deletes an account, and it lets no session off the check of the password. The check
   itself is only tested.
-- No one change deletes more than one game.
+- No one change deletes more than one game, or leaves over seven fewer days stored.
+- A deleted game stays on a list to be erased until none of its days is left. That the erasing then
+  finishes is only tested.
 - A game starts with no days played, and never goes back. Its ward, its past days' books and its
   finished weeks' lanes never change. Its habits, its bags and the current week's lanes change only
   when it gains a day.
 - A game gains days only by playing them from where it was saved, and each is saved with its record.
 
-The store also checks the rules about changes as it runs, apart from that last one. Two others are
-checked on every change but not proved: only a saved game's days have records, and a player has at
-most 20 games.
+The store also checks the rules about changes as it runs, apart from that last one. Three others are
+checked on every change but not proved: a record is added only with its day, only a deleted game is
+listed to be erased, and a player has at most 20 games.
+
+That games don't grow past their fifth of the memory is checked whenever one is saved. **That this leaves
+enough to log in, list and delete is only tested,** on the built server with 256 MB. The smallest limit
+was measured by hand.
 
 The rest is only tested. A separate inspection of random plans and cover checks the order and time of
 every knock and trip, and works out each lane's days and weeks door by door. Other tests cover what
 each reply shows, the mornings' weather and waste, that a valid request is accepted, that a stranger
-can't tell what you've played, that a deleted account's games are erased, simultaneous requests,
+can't tell what you've played, that deleted games and accounts are erased, simultaneous requests,
 crashes and disk faults. On the built server, they play a year of the worst plan and of the longest
 cover, play on from games that were saved before lanes had figures and before plans had cover, make
 and restore a backup by the steps above, and delete an account of 20 large, finished games within
