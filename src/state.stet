@@ -82,6 +82,7 @@ pub fn State.erase_some_days(edit self, player: Str, id: Str) {
   if @games.has((player, id)) { panic("only a deleted game is being erased") }
   for done, (_, _, number) in @days.all().under((player, id)).limit(max_days_removed).keys() {
     invariant @days.count_in(:all) >= (old @days).count_in(:all) - done
+
     @days.remove((player, id, number))
   }
 
