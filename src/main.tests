@@ -10,24 +10,16 @@ import server/scenarios {
 import server/two_worlds
 import ./game { Game }
 import ./played { play_days }
+import ./scenes/replies {
+  fields_at, lane_names, lane_path, on_lane, sum_of_lanes, summed, units_at,
+}
+import ./scenes/steps {
+  delete_account, log_in, new_game, plan_of, send_plan, SentPlan, sign_up, ward_2,
+}
 import ./views
 import ./ward { Seed, Ward }
 
 fn with_server(scenario: fn()) { scenarios.run(main, scenario) }
-
-fn sign_up(name: Str) -> TestClient {
-  as_user(name).with_login(anonymous().post("/join", "name={name}&password={name}+password", :form))
-}
-
-fn log_in(name: Str) -> TestClient {
-  as_user(name)
-    .with_login(anonymous().post("/login", "name={name}&password={name}+password", :form))
-}
-
-// Starts a game, and returns its path.
-fn new_game(player: TestClient, options: Str = `{"seed":7,"size":"small"}`) -> Text {
-  "/games/{player.post("/games", options).text_at("id")}"
-}
 
 test "a game is started once for each idempotency key, even across a crash" with scenarios {
   with_server(() => {
@@ -154,7 +146,7 @@ test "while memory is short, a game and an account can be deleted and erased" wi
 
     runtime.simulate_memory_shortage(true)
     expect ann.post("{kept}/days", "").status() == 507
-    expect ann.delete(first).status() == 204 and leave(bo, "bo password").status() == 204
+    expect ann.delete(first).status() == 204 and delete_account(bo, "bo password").status() == 204
     wait(day * 3)
     expect [first, second, kept].map(is_on_disk) == [false, false, true]
   })
@@ -194,28 +186,18 @@ fn has_every_day(player: TestClient, game: Str, at_least: Int) -> Bool {
     and every number in 1..=days { player.get("{game}/log?day={number}").status() == 200 }
 }
 
-data SentPlan is json.Json {
-  walks: List<List<Text>>,
-  talks: List<Int>,
-  cover: List<List<Text>>? = none,
-}
-
-fn plan_of(player: TestClient, game: Str) -> SentPlan {
-  json.try_decode<SentPlan>(player.get("{game}/plan").body) else panic("that's not a plan")
-}
-
 test "a plan is saved as it was sent, and a refused one changes nothing" with scenarios {
   with_server(() => {
     ann = sign_up("ann")
     game = new_game(ann)
     var plan = plan_of(ann, game)
     moved = plan.walks[0].remove(0)
-    left_out = ann.put("{game}/plan", json.encode(plan))
+    left_out = send_plan(ann, game, plan)
     expect left_out.status() == 400 and left_out.text_at("error") == "lane_left_out"
 
     plan.walks[1].push(moved)
     plan.talks = [1, 9]
-    expect ann.put("{game}/plan", json.encode(plan)).status() == 200
+    expect send_plan(ann, game, plan).status() == 200
 
     for (bad, code) in [
       (SentPlan { ..plan, walks: [plan.walks[0], plan.walks[1] + [moved]] }, "lane_repeated"),
@@ -223,11 +205,11 @@ test "a plan is saved as it was sent, and a refused one changes nothing" with sc
       (SentPlan { ..plan, walks: [plan.walks[0]] }, "wrong_number_of_walks"),
       (SentPlan { ..plan, talks: [9999] }, "no_such_household"),
     ] {
-      refused = ann.put("{game}/plan", json.encode(bad))
+      refused = send_plan(ann, game, bad)
       expect refused.status() == 400 and refused.text_at("error") == code
     }
 
-    expect ann.put("{game}/plan", json.encode(SentPlan { ..plan, talks: [0] })).status() == 400
+    expect send_plan(ann, game, SentPlan { ..plan, talks: [0] }).status() == 400
     expect plan_of(ann, game) == plan
   })
 }
@@ -238,11 +220,7 @@ test "the map shows the saved plan, and names the transfer point" with scenarios
     game = new_game(ann)
     walks = plan_of(ann, game).walks
     expect not ann.get("{game}/map").body.words().has("2.16")
-    _ = ann.put("{game}/plan", json.encode(SentPlan {
-      walks: [[], walks[0] + walks[1]],
-      talks: [],
-    }))
-
+    _ = send_plan(ann, game, SentPlan { walks: [[], walks[0] + walks[1]] })
     map = ann.get("{game}/map").body
     expect map.words().has("2.16") and not map.words().has("1.1")
     expect map.contains("[D1] is the transfer point.")
@@ -264,12 +242,12 @@ test "a refused plan says which lane or number is wrong" with scenarios {
     ]
 
     for (walks, talks, message) in cases {
-      refused = ann.put("{game}/plan", json.encode(SentPlan { walks, talks }))
+      refused = send_plan(ann, game, SentPlan { walks, talks })
       expect refused.text_at("message") == message
     }
 
     last_household = SentPlan { walks: [first, second], talks: [130] }
-    expect ann.put("{game}/plan", json.encode(last_household)).body
+    expect send_plan(ann, game, last_household).body
       == json.encode(SentPlan { ..last_household, cover: [[], []] })
   })
 }
@@ -279,8 +257,8 @@ test "a day follows the saved plan, and its log can be read afterward" with scen
     ann = sign_up("ann")
     game = new_game(ann)
     walks = plan_of(ann, game).walks
-    plan = SentPlan { walks: [[], walks[0] + walks[1]], talks: [] }
-    expect ann.put("{game}/plan", json.encode(plan)).status() == 200
+    plan = SentPlan { walks: [[], walks[0] + walks[1]] }
+    expect send_plan(ann, game, plan).status() == 200
     expect ann.get("{game}/log?day=1").status() == 404
 
     forecast = ann.get(game).json_at("next_morning")
@@ -330,7 +308,7 @@ test "a plan that's saved while days are played loses no day, and isn't lost" wi
     game = new_game(ann)
     plan = SentPlan { ..plan_of(ann, game), talks: [1, 2] }
     statuses = simulate(only: [], () => tasks.map_index(3, index => if index == 1 {
-      ann.put("{game}/plan", json.encode(plan)).status()
+      send_plan(ann, game, plan).status()
     } else {
       ann.post("{game}/days", "").status()
     }))
@@ -363,11 +341,6 @@ test "whatever fails, a played day is kept and a retry doesn't play another" wit
     for key in 0..2 { expect play_once(ann, game, key).status() == 201 }
     expect ann.get(game).int_at("days_played") == 2
   })
-}
-
-// Reads a number that has decimal places, without its point.
-fn units_at(reply: Reply, path: Str) -> Int {
-  reply.json_at(path).replace(".", "").to_int() else panic("that's not a number")
 }
 
 test "a weekly report adds up its days, however they were played" with scenarios {
@@ -461,26 +434,9 @@ test "a preview shows the next day's log, and changes nothing" with scenarios {
   })
 }
 
-const ward_2 = `{"seed":2,"size":"small"}`
-
-// The JSON of some of a lane's fields, with spaces between.
-fn on_lane(reply: Reply, name: Str, fields: Str) -> Text {
-  for index in 0..reply.int_at("lanes.size") {
-    if reply.text_at("lanes.{index}.name") == name {
-      return fields.words().map(field => reply.json_at("lanes.{index}.{field}")).join(" ")
-    }
-  }
-
-  panic("there's no such lane")
-}
-
 fn grams_on_lane(reply: Reply, name: Str) -> Int {
-  weights = on_lane(reply, name, "sorted_kg mixed_kg").replace(".", "")
-  weights.words().list().sum(grams => grams.to_int() else panic("that's not a weight"))
-}
-
-fn lane_names(reply: Reply) -> List<Text> {
-  List.filled_by(reply.int_at("lanes.size"), index => reply.text_at("lanes.{index}.name"))
+  lane = lane_path(reply, name)
+  units_at(reply, "{lane}.sorted_kg") + units_at(reply, "{lane}.mixed_kg")
 }
 
 test "the preview and the log show every lane, even one whose collector is absent" with scenarios {
@@ -514,7 +470,7 @@ test "a lane shows where an overworked cart's shift ran out" with scenarios {
     game = new_game(ann, ward_2)
     walks = plan_of(ann, game).walks
     plan = SentPlan { walks: [walks[0] + walks[1], []], talks: List.filled_by(10, i => i + 1) }
-    _ = ann.put("{game}/plan", json.encode(plan))
+    _ = send_plan(ann, game, plan)
     for _ in 0..4 { _ = ann.post("{game}/days", "") }
     log = ann.get("{game}/log?day=4")
     expect on_lane(log, "A1-B1", "talks") == "9"
@@ -528,12 +484,6 @@ test "a lane shows where an overworked cart's shift ran out" with scenarios {
       == `6 {"absent":0,"not_reached":6,"cart_full":0}`
   })
 }
-
-fn sum_of_lanes(reply: Reply, field: Str) -> Int {
-  List.filled_by(reply.int_at("lanes.size"), lane => units_at(reply, "lanes.{lane}.{field}")).sum()
-}
-
-const summed = ["collected", "out", "missed", "talks", "fees", "sorted_kg", "mixed_kg"]
 
 test "a week's lanes add up to its report, and stay as they were" with scenarios {
   with_server(() => {
@@ -585,8 +535,8 @@ test "a lane that changes carts keeps its earlier day, and its week has both" wi
     game = new_game(ann, ward_2)
     _ = ann.post("{game}/days", "")
     first = ann.get("{game}/log")
-    swapped = SentPlan { walks: plan_of(ann, game).walks.reversed(), talks: [] }
-    _ = ann.put("{game}/plan", json.encode(swapped))
+    swapped = SentPlan { walks: plan_of(ann, game).walks.reversed() }
+    _ = send_plan(ann, game, swapped)
     _ = ann.post("{game}/days", "")
     expect ann.get("{game}/log?day=1").body == first.body
     expect on_lane(first, "C1-D1", "cart collected") == "2 7"
@@ -623,7 +573,6 @@ const careless_plan = SentPlan {
     ["C2-B2", "A2-A3", "A3-B3", "B3-B2", "B2-A2", "A2-A1", "A1-B1", "B1-B2"],
     ["D1-D2", "C3-B3", "C3-C2", "C2-C1", "C1-D1", "D2-D3", "D3-C3"],
   ],
-  talks: [],
 }
 
 const fair_plan = SentPlan {
@@ -631,14 +580,13 @@ const fair_plan = SentPlan {
     ["C2-C3", "B3-C3", "D1-D2", "C1-D1", "C1-C2", "C3-D3", "D3-D2"],
     ["A2-A3", "A3-B3", "B3-B2", "C2-B2", "A2-A1", "A1-B1", "B1-B2", "B2-A2"],
   ],
-  talks: [],
 }
 
 test "a week that reaches both figures misses the goal if it leaves a lane behind" with scenarios {
   with_server(() => {
     ann = sign_up("ann")
     game = new_game(ann, ward_2)
-    _ = ann.put("{game}/plan", json.encode(careless_plan))
+    _ = send_plan(ann, game, careless_plan)
     for _ in 0..9 { _ = ann.post("{game}/weeks", "") }
     (report, week) = (ann.post("{game}/weeks", ""), ann.get("{game}/lanes"))
     expect report.int_at("total.sorted_percent") == 74
@@ -656,7 +604,7 @@ test "a plan that neglects no lane meets the goal in the same ward" with scenari
   with_server(() => {
     ann = sign_up("ann")
     game = new_game(ann, ward_2)
-    _ = ann.put("{game}/plan", json.encode(fair_plan))
+    _ = send_plan(ann, game, fair_plan)
     for _ in 0..10 {
       expect ann.post("{game}/weeks", "").json_at("neglected_lanes") == "[]"
     }
@@ -669,12 +617,7 @@ const usual_cover: List<List<Text>> = [["C1-D1", "D3-D2"], ["B3-A3", "A2-B2", "B
 
 // Sends the standing plan back with this cover, or with no `cover` at all.
 fn set_cover(player: TestClient, game: Str, cover: List<List<Text>>?) -> Reply {
-  player.put("{game}/plan", json.encode(SentPlan { ..plan_of(player, game), cover }))
-}
-
-// The JSON of some of the fields under a path, with spaces between.
-fn fields_at(reply: Reply, path: Str, fields: Str) -> Text {
-  fields.words().map(field => reply.json_at("{path}.{field}")).join(" ")
+  send_plan(player, game, SentPlan { ..plan_of(player, game), cover })
 }
 
 test "cover is saved as it was sent, until a plan is sent without it" with scenarios {
@@ -741,8 +684,8 @@ test "a covered visit moves the time that a household expects" with scenarios {
     game = new_game(ann, `{"seed":2,"size":"medium"}`)
     _ = set_cover(ann, game, [["C1-C2"], [], []])
     for _ in 0..2 { _ = ann.post("{game}/days", "") }
-    first = on_lane(ann.get("{game}/ward"), "C1-C2", "households.0.number").to_int()
-      else panic("that's not a number")
+    ward = ann.get("{game}/ward")
+    first = ward.int_at("{lane_path(ward, "C1-C2")}.households.0.number")
     shown = fields_at(ann.get("{game}/households"), "households.{first - 1}", "recent_days expects")
     expect shown == `["collected 07:12","collected 09:30"] "08:21"`
   })
@@ -801,7 +744,7 @@ test "a covered lane belongs to its new cart, even if the shift ends first" with
     game = new_game(ann, ward_2)
     walks = plan_of(ann, game).walks
     plan = SentPlan { walks, talks: List.filled_by(13, i => i + 1), cover: [[], walks[0]] }
-    _ = ann.put("{game}/plan", json.encode(plan))
+    _ = send_plan(ann, game, plan)
     for _ in 0..2 { _ = ann.post("{game}/days", "") }
     log = ann.get("{game}/log?day=2")
     expect fields_at(log, "carts.1.figures", "collected out missed talks") == "77 20 17 12"
@@ -830,8 +773,8 @@ test "carts share an absent one's lanes, and pass over the rest of their cover" 
     expect on_lane(third, "D2-D3", "cart collected missed missed_because.not_reached") == "2 7 1 1"
     expect third.int_at("carts.2.figures.missed") == 50
     left_with_it = lane_names(third).filter(name => on_lane(third, name, "cart") == "3")
-    absences = left_with_it.map(name => on_lane(third, name, "missed_because.absent"))
-    expect absences.sum(count => count.to_int() else panic("that's not a number")) == 50
+    expect left_with_it.sum(name => third.int_at("{lane_path(third, name)}.missed_because.absent"))
+      == 50
   })
 }
 
@@ -841,7 +784,7 @@ test "a household shows its habit, and the days that shaped it" with scenarios {
     game = new_game(ann)
     number = ann.get("{game}/preview").int_at("carts.0.visits.0.household")
     path = "households.{number - 1}"
-    _ = ann.put("{game}/plan", json.encode(SentPlan { ..plan_of(ann, game), talks: [number] }))
+    _ = send_plan(ann, game, SentPlan { ..plan_of(ann, game), talks: [number] })
     before = ann.get("{game}/households")
     _ = ann.post("{game}/days", "")
     knock = ann.get("{game}/log").text_at("carts.0.visits.0.at")
@@ -851,7 +794,7 @@ test "a household shows its habit, and the days that shaped it" with scenarios {
     expect after.int_at("{path}.trust") == before.int_at("{path}.trust") + 4
 
     // Only the last seven days are shown, so the talk drops out on the eighth.
-    _ = ann.put("{game}/plan", json.encode(SentPlan { ..plan_of(ann, game), talks: [] }))
+    _ = send_plan(ann, game, SentPlan { ..plan_of(ann, game), talks: [] })
     _ = ann.post("{game}/weeks", "")
     expect ann.get("{game}/households").contains("talked")
     _ = ann.post("{game}/days", "")
@@ -868,7 +811,7 @@ test "a household's recent days are those in the last seven logs, oldest first" 
     for number in 1..=9 {
       // Moving a lane to the front each day gives the doors a different time in each log.
       first = walks[0][number % walks[0].size..] + walks[0][..number % walks[0].size]
-      _ = ann.put("{game}/plan", json.encode(SentPlan { walks: [first, walks[1]], talks: [] }))
+      _ = send_plan(ann, game, SentPlan { walks: [first, walks[1]] })
       _ = ann.post("{game}/days", "")
     }
 
@@ -934,12 +877,13 @@ test "each game shows its own days, among its player's others and a stranger's" 
 }
 
 fn set_up_customer(name: Str) -> Customer {
-  _ = leave(sign_up(name), "{name} password")  // This shows the tests how to delete an account.
+  // This shows the tests how to delete an account.
+  _ = delete_account(sign_up(name), "{name} password")
   (player, spare) = (sign_up(name), log_in(name))
   game = new_game(player)
   walks = plan_of(player, game).walks
   plan = SentPlan { walks, talks: [1, 2], cover: walks.reversed() }
-  _ = player.put("{game}/plan", json.encode(plan))
+  _ = send_plan(player, game, plan)
   _ = player.post("{game}/days", "")
   Customer { people: [player], leavers: [(spare, spare.new_request("POST", "/logout", ""))] }
 }
@@ -994,10 +938,6 @@ test "a player who has just signed up needs the password to delete the account" 
   })
 }
 
-fn leave(player: TestClient, password: Str) -> Reply {
-  player.call("DELETE", "/me", json.object().put("password", password).finish())
-}
-
 // A session's age is negative if the clock has been set back.
 test "however old the session is, only its player's own password deletes the account"
     with scenarios {
@@ -1008,9 +948,9 @@ test "however old the session is, only its player's own password deletes the acc
     game = new_game(ann)
     move_clock(age)
     for refused in [
-      leave(ann, "bo password"),
-      leave(ann, "ANN PASSWORD"),
-      leave(ann, ""),
+      delete_account(ann, "bo password"),
+      delete_account(ann, "ANN PASSWORD"),
+      delete_account(ann, ""),
       ann.delete("/me"),
       ann.call("DELETE", "/me", `{}`),
       ann.call("DELETE", "/me", `{"password":null}`),
@@ -1018,7 +958,7 @@ test "however old the session is, only its player's own password deletes the acc
       expect refused.status() == 403 and refused.text_at("error") == "bad_password"
     }
 
-    expect ann.get(game).status() == 200 and leave(ann, "ann password").status() == 204
+    expect ann.get(game).status() == 200 and delete_account(ann, "ann password").status() == 204
   })
 }
 
@@ -1028,7 +968,7 @@ test "deleting an account erases its games from the disk, and nobody else's" wit
     ids = [ann, ann, bo].map(player => player.post("/games", `{"size":"small"}`).text_at("id"))
     expect ann.post("/games/{ids[0]}/days", "").status() == 201
     expect ids.all(id => count_files_containing(id) > 0)
-    expect leave(ann, "ann password").status() == 204
+    expect delete_account(ann, "ann password").status() == 204
     wait(day * 3)
     expect ids.map(id => count_files_containing(id) > 0) == [false, false, true]
     expect bo.get("/games/{ids[2]}").status() == 200
@@ -1046,7 +986,7 @@ test "whatever fails, a deleted account leaves no game, even one started as it w
     expect count_files_containing(owner) > 0
     simulate(() => {
       _ = tasks.map_index(3, index => match index {
-        0 => leave(ann, "ann password")
+        0 => delete_account(ann, "ann password")
         1 => ann.post("/games", `{"size":"small"}`)
         else => ann.post("{played}/days", "")
       })
@@ -1054,7 +994,10 @@ test "whatever fails, a deleted account leaves no game, even one started as it w
       wait(1s)
     })
 
-    if ann.get("/games").status() == 200 { expect leave(ann, "ann password").status() == 204 }
+    if ann.get("/games").status() == 200 {
+      expect delete_account(ann, "ann password").status() == 204
+    }
+
     wait(day * 3, jumps: 20)
     expect count_files_containing(owner) == 0
     expect ann.get("/games").status() == 401 and bo.get(kept).status() == 200
