@@ -70,52 +70,34 @@ test "whatever fails, a game has all of its days or is erased, even as it's play
   })
 }
 
-test "an old session needs the password to delete the account" {
-  with_server(() => {
-    ann = sign_up("ann")
-    wait(day)
-    expect ann.delete("/me").status() == 403
-    expect ann.call("DELETE", "/me", `{"password":"ann password"}`).status() == 204
-  })
-}
-
-test "a player who has just signed up needs the password to delete the account" {
-  with_server(() => {
-    login = `{"name":"ann","password":"a long password"}`
-    ann = as_user("ann").with_login(anonymous().post("/join", login))
-    game = new_game(ann)
-    _ = ann.post("{game}/weeks", "")
-    for body in [`{"password":"wrong wrong"}`, `{"password":""}`, ""] {
-      refused = ann.call("DELETE", "/me", body)
-      expect refused.status() == 403 and refused.text_at("error") == "bad_password"
-    }
-
-    expect ann.get(game).int_at("days_played") == 7
-    expect ann.call("DELETE", "/me", `{"password":"a long password"}`).status() == 204
-    expect ann.get("/games").status() == 401 and anonymous().post("/login", login).status() == 401
-  })
-}
-
-// A session's age is negative if the clock has been set back.
 test "however old the session is, only its player's own password deletes the account" {
-  (has_logged_in, age) = (each(false, true), each(-1h, 0s, 5m, day * 20))
+  has_logged_in = each(false, true)
+
+  // A session ages as time passes, or when the clock is set, which may be backward.
+  (waited, clock_moved) = each((0s, 0s), (day, 0s), (0s, -1h), (0s, 5m), (0s, day * 20))
   with_server(() => {
     (joined, _) = (sign_up("ann"), sign_up("bo"))
     ann = if has_logged_in { log_in("ann") } else { joined }
     game = new_game(ann)
-    move_clock(age)
+    _ = ann.post("{game}/weeks", "")
+    wait(waited)
+    move_clock(clock_moved)
     for refused in [
+      delete_account(ann, "wrong wrong"),
       delete_account(ann, "bo password"),
       delete_account(ann, "ANN PASSWORD"),
       delete_account(ann, ""),
       ann.delete("/me"),
+      ann.call("DELETE", "/me", ""),
       ann.call("DELETE", "/me", `{}`),
       ann.call("DELETE", "/me", `{"password":null}`),
     ] {
       expect refused.status() == 403 and refused.text_at("error") == "bad_password"
     }
 
-    expect ann.get(game).status() == 200 and delete_account(ann, "ann password").status() == 204
+    expect ann.get(game).int_at("days_played") == 7
+    expect delete_account(ann, "ann password").status() == 204 and ann.get("/games").status() == 401
+    expect anonymous().post("/login", `{"name":"ann","password":"ann password"}`).status() == 401
   })
 }
 
