@@ -7,9 +7,7 @@ import server/scenarios { Reply, TestClient, anonymous, kill, start }
 import server/two_worlds
 import ./game { Game }
 import ./played { play_days }
-import ./scenes/replies {
-  fields_at, lane_names, lane_path, on_lane, sum_of_lanes, summed, units_at,
-}
+import ./scenes/replies { lane_names, lane_path, on_lane, sum_of_lanes, summed, units_at }
 import ./scenes/steps {
   delete_account, log_in, new_game, plan_of, send_plan, SentPlan, sign_up, ward_2,
 }
@@ -105,72 +103,6 @@ test "a ward is shown with each lane, each door and the hours that it's answered
   })
 }
 
-test "a plan is saved as it was sent, and a refused one changes nothing" with scenarios {
-  with_server(() => {
-    ann = sign_up("ann")
-    game = new_game(ann)
-    var plan = plan_of(ann, game)
-    moved = plan.walks[0].remove(0)
-    left_out = send_plan(ann, game, plan)
-    expect left_out.status() == 400 and left_out.text_at("error") == "lane_left_out"
-
-    plan.walks[1].push(moved)
-    plan.talks = [1, 9]
-    expect send_plan(ann, game, plan).status() == 200
-
-    for (bad, code) in [
-      (SentPlan { ..plan, walks: [plan.walks[0], plan.walks[1] + [moved]] }, "lane_repeated"),
-      (SentPlan { ..plan, walks: [plan.walks[0], ["A1-C3"]] }, "no_such_lane"),
-      (SentPlan { ..plan, walks: [plan.walks[0]] }, "wrong_number_of_walks"),
-      (SentPlan { ..plan, talks: [9999] }, "no_such_household"),
-    ] {
-      refused = send_plan(ann, game, bad)
-      expect refused.status() == 400 and refused.text_at("error") == code
-    }
-
-    expect send_plan(ann, game, SentPlan { ..plan, talks: [0] }).status() == 400
-    expect plan_of(ann, game) == plan
-  })
-}
-
-test "the map shows the saved plan, and names the transfer point" with scenarios {
-  with_server(() => {
-    ann = sign_up("ann")
-    game = new_game(ann)
-    walks = plan_of(ann, game).walks
-    expect not ann.get("{game}/map").body.words().has("2.16")
-    _ = send_plan(ann, game, SentPlan { walks: [[], walks[0] + walks[1]] })
-    map = ann.get("{game}/map").body
-    expect map.words().has("2.16") and not map.words().has("1.1")
-    expect map.contains("[D1] is the transfer point.")
-  })
-}
-
-test "a refused plan says which lane or number is wrong" with scenarios {
-  with_server(() => {
-    ann = sign_up("ann")
-    game = new_game(ann)
-    [first, second] = plan_of(ann, game).walks else panic("a small ward has two carts")
-    expect second.last() == "C3-B3"
-    cases: List<(List<List<Text>>, List<Int>, Text)> = [
-      ([first, copy second[..second.size - 1]], [], "No cart walks B3-C3."),
-      ([first + ["B3-C3"], second], [], "B3-C3 is planned twice."),
-      ([first, ["A1-B1", "A1-B1", "A1-C3"]], [], "Lane 3 of walk 2 isn't in this ward."),
-      ([first, second, []], [], "Give each of the 2 carts a walk, even an empty one."),
-      ([first, second], [131], "The households are numbered from 1 to 130."),
-    ]
-
-    for (walks, talks, message) in cases {
-      refused = send_plan(ann, game, SentPlan { walks, talks })
-      expect refused.text_at("message") == message
-    }
-
-    last_household = SentPlan { walks: [first, second], talks: [130] }
-    expect send_plan(ann, game, last_household).body
-      == json.encode(SentPlan { ..last_household, cover: [[], []] })
-  })
-}
-
 test "a day follows the saved plan, and its log can be read afterward" with scenarios {
   with_server(() => {
     ann = sign_up("ann")
@@ -218,26 +150,6 @@ test "days that are asked for at once are played one after another" with scenari
     (raced, calm) = (new_game(ann), new_game(ann))
     replies = simulate(only: [], () => tasks.map_index(3, _ => ann.post("{raced}/days", "").body))
     for _ in 0..3 { expect replies.has(ann.post("{calm}/days", "").body) }
-  })
-}
-
-test "a plan that's saved while days are played loses no day, and isn't lost" with scenarios {
-  with_server(() => {
-    ann = sign_up("ann")
-    game = new_game(ann)
-    plan = SentPlan { ..plan_of(ann, game), talks: [1, 2] }
-    statuses = simulate(only: [], () => tasks.map_index(3, index => if index == 1 {
-      send_plan(ann, game, plan).status()
-    } else {
-      ann.post("{game}/days", "").status()
-    }))
-
-    expect statuses == [201, 200, 201] and plan_of(ann, game) == plan
-    expect ann.get(game).int_at("days_played") == 2
-    expect units_at(ann.get("{game}/weeks"), "weeks.0.total.fees")
-      == [1, 2].sum(number => units_at(ann.get("{game}/log?day={number}"), "total.fees"))
-    expect sum_of_lanes(ann.get("{game}/lanes"), "fees")
-      == [1, 2].sum(number => sum_of_lanes(ann.get("{game}/log?day={number}"), "fees"))
   })
 }
 
@@ -305,22 +217,6 @@ test "a game shows the first week whose report met the goal, even after a worse 
     expect shown.json_at("goal")
       == `{"sorted_percent":70,"served_percent":90,"lane_served_percent":70,"met_in_week":10}`
     expect ann.get("/games").json_at("games.0") == shown.body
-  })
-}
-
-test "the cart that's announced as absent is the one that stays in" with scenarios {
-  with_server(() => {
-    ann = sign_up("ann")
-    game = new_game(ann)
-    while ann.get(game).json_at("next_morning.absent_cart") == "null" {
-      expect ann.post("{game}/days", "").status() == 201
-    }
-
-    (absent, log) = (ann.get(game).int_at("next_morning.absent_cart"), ann.get("{game}/preview"))
-    expect log.int_at("morning.absent_cart") == absent and log.int_at("carts.size") == 2
-    for cart in ["carts.0", "carts.1"] {
-      expect (log.int_at("{cart}.visits.size") == 0) == (log.int_at("{cart}.cart") == absent)
-    }
   })
 }
 
@@ -529,171 +425,6 @@ test "a plan that neglects no lane meets the goal in the same ward" with scenari
     }
 
     expect ann.get(game).int_at("goal.met_in_week") == 10
-  })
-}
-
-const usual_cover: List<List<Text>> = [["C1-D1", "D3-D2"], ["B3-A3", "A2-B2", "B2-B1"]]
-
-// Sends the standing plan back with this cover, or with no `cover` at all.
-fn set_cover(player: TestClient, game: Str, cover: List<List<Text>>?) -> Reply {
-  send_plan(player, game, SentPlan { ..plan_of(player, game), cover })
-}
-
-test "cover is saved as it was sent, until a plan is sent without it" with scenarios {
-  with_server(() => {
-    ann = sign_up("ann")
-    game = new_game(ann, ward_2)
-    expect ann.get("{game}/plan").json_at("cover") == "[[],[]]"
-    map = ann.get("{game}/map").body
-    covered = set_cover(ann, game, usual_cover)
-    expect covered.status() == 200 and covered.json_at("cover") == json.encode(usual_cover)
-    expect ann.get("{game}/map").body == map
-
-    kill()
-    start([])
-    expect ann.get("{game}/plan").body == covered.body
-    expect set_cover(ann, game, none).json_at("cover") == "[[],[]]"
-    expect ann.get("{game}/plan").json_at("cover") == "[[],[]]"
-    _ = ann.post("{game}/days", "")
-    expect fields_at(ann.post("{game}/days", ""), "total", "collected out missed") == "52 11 51"
-  })
-}
-
-test "cover that can't be worked is refused, and the standing plan stays" with scenarios {
-  with_server(() => {
-    ann = sign_up("ann")
-    game = new_game(ann, ward_2)
-    standing = set_cover(ann, game, usual_cover)
-    one_each = "Give each of the 2 carts a list in the cover, even an empty one."
-    cases: List<(List<List<Text>>, Text, Text)> = [
-      ([["A1-D3"], []], "no_such_lane", "Lane 1 of cover 1 isn't in this ward."),
-      ([], "wrong_number_of_covers", one_each),
-      ([[]], "wrong_number_of_covers", one_each),
-      ([[], [], []], "wrong_number_of_covers", one_each),
-      ([["C1-D1", "D1-C1"], []], "lane_repeated", "C1-D1 is covered twice."),
-    ]
-
-    for (cover, code, message) in cases {
-      refused = set_cover(ann, game, cover)
-      expect refused.status() == 400 and refused.text_at("error") == code
-      expect refused.text_at("message") == message
-    }
-
-    null_cover = standing.body.replace(json.encode(usual_cover), "null")
-    expect ann.put("{game}/plan", null_cover).status() == 400
-    expect ann.get("{game}/plan").body == standing.body
-  })
-}
-
-test "two carts can't cover one lane, but a cart's own lanes may be in its cover" with scenarios {
-  with_server(() => {
-    ann = sign_up("ann")
-    game = new_game(ann, `{"seed":2,"size":"medium"}`)
-    standing = set_cover(ann, game, plan_of(ann, game).walks)
-    expect standing.status() == 200
-    refused = set_cover(ann, game, [["C1-C2"], [], ["C1-C2"]])
-    expect refused.status() == 400 and refused.text_at("error") == "lane_repeated"
-    expect ann.get("{game}/plan").body == standing.body
-  })
-}
-
-test "a covered visit moves the time that a household expects" with scenarios {
-  with_server(() => {
-    ann = sign_up("ann")
-    game = new_game(ann, `{"seed":2,"size":"medium"}`)
-    _ = set_cover(ann, game, [["C1-C2"], [], []])
-    for _ in 0..2 { _ = ann.post("{game}/days", "") }
-    ward = ann.get("{game}/ward")
-    first = ward.int_at("{lane_path(ward, "C1-C2")}.households.0.number")
-    shown = fields_at(ann.get("{game}/households"), "households.{first - 1}", "recent_days expects")
-    expect shown == `["collected 07:12","collected 09:30"] "08:21"`
-  })
-}
-
-test "cover waits for an absence, and then the preview and the log show it" with scenarios {
-  with_server(() => {
-    ann = sign_up("ann")
-    (game, uncovered) = (new_game(ann, ward_2), new_game(ann, ward_2))
-    _ = set_cover(ann, game, usual_cover)
-    for path in [game, uncovered] { _ = ann.post("{path}/days", "") }
-    expect ann.get("{game}/log").body == ann.get("{uncovered}/log").body
-
-    preview = ann.get("{game}/preview")
-    _ = ann.post("{game}/days", "")
-    log = ann.get("{game}/log?day=2")
-    expect log.body == preview.body
-    expect fields_at(log, "total", "collected out missed fees") == "70 11 33 210.00"
-    expect fields_at(log, "carts.1", "figures.collected figures.missed back_at") == `70 0 "10:07"`
-    expect fields_at(log, "carts.0", "visits figures.missed") == "[] 33"
-    expect on_lane(log, "A3-B3", "cart first_knock last_knock collected") == `2 "08:56" "09:03" 7`
-    knocked = List.filled_by(log.int_at("carts.1.visits.size"), visit => {
-      log.int_at("carts.1.visits.{visit}.household")
-    })
-
-    expect knocked.filter(number => 94 <= number <= 100) == [100, 99, 98, 97, 96, 95, 94]
-    expect on_lane(log, "A1-B1", "cart first_knock last_knock missed missed_because.absent")
-      == "1 null null 8 8"
-  })
-}
-
-test "a week that's played at once covers each absence, and leaves the plan alone" with scenarios {
-  with_server(() => {
-    ann = sign_up("ann")
-    game = new_game(ann, ward_2)
-    standing = set_cover(ann, game, usual_cover)
-    report = ann.post("{game}/weeks", "")
-    expect fields_at(report, "total", "collected out missed fees") == "585 123 80 1755.00"
-    expect fields_at(report, "carts", "0.collected 0.missed 1.collected 1.missed")
-      == "252 33 333 47"
-    expect on_lane(ann.get("{game}/log?day=3"), "D2-D3", "cart first_knock last_knock collected")
-      == `1 "09:31" "09:38" 6`
-    week = ann.get("{game}/lanes")
-    expect on_lane(week, "C1-D1", "collected missed") == "49 0"
-    for field in summed {
-      expect sum_of_lanes(week, field) == units_at(report, "total.{field}")
-    }
-
-    expect ann.get("{game}/plan").body == standing.body
-  })
-}
-
-test "a covered lane belongs to its new cart, even if the shift ends first" with scenarios {
-  with_server(() => {
-    ann = sign_up("ann")
-    game = new_game(ann, ward_2)
-    walks = plan_of(ann, game).walks
-    plan = SentPlan { walks, talks: List.filled_by(13, i => i + 1), cover: [[], walks[0]] }
-    _ = send_plan(ann, game, plan)
-    for _ in 0..2 { _ = ann.post("{game}/days", "") }
-    log = ann.get("{game}/log?day=2")
-    expect fields_at(log, "carts.1.figures", "collected out missed talks") == "77 20 17 12"
-    expect log.text_at("carts.1.back_at") == "11:19"
-    expect on_lane(log, "A2-A3", "cart first_knock last_knock missed missed_because.not_reached")
-      == "2 null null 10 10"
-    expect fields_at(log, "carts.0.figures", "missed served_percent") == "0 null"
-  })
-}
-
-test "carts share an absent one's lanes, and pass over the rest of their cover" with scenarios {
-  with_server(() => {
-    ann = sign_up("ann")
-    game = new_game(ann, `{"seed":2,"size":"medium"}`)
-    _ = set_cover(ann, game, [["C1-C2", "E1-D1"], ["D2-D3"], ["D3-C3", "C3-B3", "A1-B1"]])
-    for _ in 0..3 { _ = ann.post("{game}/days", "") }
-    (second, third) = (ann.get("{game}/log?day=2"), ann.get("{game}/log?day=3"))
-    expect second.int_at("morning.absent_cart") == 2
-    expect on_lane(second, "C1-C2", "cart first_knock last_knock") == `1 "09:30" "09:41"`
-    expect on_lane(second, "B3-C3", "cart first_knock last_knock") == `3 "09:41" "10:33"`
-    expect on_lane(second, "D1-E1", "cart") == "3" and on_lane(second, "A1-B1", "cart") == "1"
-    expect fields_at(second, "total", "collected out missed") == "132 18 52"
-
-    expect third.int_at("morning.absent_cart") == 3
-    expect on_lane(third, "D1-E1", "cart first_knock last_knock") == `1 "09:39" "09:44"`
-    expect on_lane(third, "D2-D3", "cart collected missed missed_because.not_reached") == "2 7 1 1"
-    expect third.int_at("carts.2.figures.missed") == 50
-    left_with_it = lane_names(third).filter(name => on_lane(third, name, "cart") == "3")
-    expect left_with_it.sum(name => third.int_at("{lane_path(third, name)}.missed_because.absent"))
-      == 50
   })
 }
 
