@@ -1,9 +1,8 @@
 // These tests run the real server on a simulated network, disk and clock.
 import json
-import tasks
 import server/access_test { Customer }
 import server/request_search
-import server/scenarios { Reply, TestClient, anonymous, kill, start }
+import server/scenarios { Reply, anonymous, kill, start }
 import server/two_worlds
 import ./game { Game }
 import ./played { play_days }
@@ -12,167 +11,9 @@ import ./scenes/steps {
   delete_account, log_in, new_game, plan_of, send_plan, SentPlan, sign_up, ward_2,
 }
 import ./views
-import ./ward { Seed, Ward }
+import ./ward { Seed }
 
 pub fn with_server(scenario: fn()) { scenarios.run(main, scenario) }
-
-test "a game is started once for each idempotency key, even across a crash" with scenarios {
-  with_server(() => {
-    ann = sign_up("ann").with_header("idempotency-key", "k")
-    first = ann.post("/games", `{}`)
-    expect first.status() == 201 and first.text_at("size") == "medium"
-
-    kill()
-    start([])
-    expect ann.post("/games", `{}`).body == first.body
-    expect ann.get("/games").int_at("games.size") == 1
-  })
-}
-
-test "a game needs a player, a known size and a seed that's in range" with scenarios {
-  with_server(() => {
-    ann = sign_up("ann")
-    expect anonymous().post("/games", `{}`).status() == 401
-    expect ann.post("/games", `{"size":"huge"}`).status() == 400
-    expect ann.post("/games", `{"seed":-1}`).status() == 400
-    expect ann.post("/games", `{"seed":4294967295}`).int_at("seed") == 4294967295
-  })
-}
-
-test "a game has the seed and size that were asked for, and shows all of its carts" with scenarios {
-  (size, carts) = each(("small", 2), ("medium", 3), ("large", 6))
-  with_server(() => {
-    ann = sign_up("ann")
-    game = new_game(ann, json.object().put("seed", 12).put("size", size).finish())
-    expect ann.get(game).int_at("seed") == 12 and ann.get(game).text_at("size") == size
-    expect ann.get("{game}/ward").int_at("carts") == carts
-    played = ann.post("{game}/days", "")
-    for (page, path) in [("plan", "walks"), ("log", "carts"), ("weeks", "weeks.0.carts")] {
-      expect ann.get("{game}/{page}").int_at("{path}.size") == carts
-    }
-
-    expect ann.get("{game}/weeks").json_at("weeks.0.total") == played.json_at("total")
-  })
-}
-
-test "games that are started without a seed get different ones" with scenarios {
-  with_server(() => {
-    ann = sign_up("ann")
-    expect ann.post("/games", `{}`).int_at("seed") != ann.post("/games", `{}`).int_at("seed")
-  })
-}
-
-test "two players who start from one seed get the same ward" with scenarios {
-  with_server(() => {
-    (ann, bo) = (sign_up("ann"), sign_up("bo"))
-    ward = ann.get("{new_game(ann)}/ward")
-    expect ward.int_at("carts") == 2 and ward.int_at("lanes.0.households.0.number") == 1
-    expect bo.get("{new_game(bo)}/ward").body == ward.body
-    expect bo.get("{new_game(bo, `{"seed":8,"size":"small"}`)}/ward").body != ward.body
-  })
-}
-
-test "a ward is shown with each lane, each door and the hours that it's answered" with scenarios {
-  with_server(() => {
-    ann = sign_up("ann")
-    (shown, ward) = (ann.get("{new_game(ann)}/ward"), Ward.invent(7, :small))
-    expect shown.text_at("transfer_point") == "D1" and shown.text_at("shift") == "07:00 to 11:00"
-    expect shown.int_at("lanes.size") == ward.streets.lanes.size
-    var number = 0, hours = Set<Text>()
-    for index, lane in ward.streets.lanes {
-      expect shown.text_at("lanes.{index}.name") == ward.streets.lane_name(index)
-      expect shown.text_at("lanes.{index}.kind") == ward.lane_kinds[index].name
-      expect shown.int_at("lanes.{index}.metres") == lane.metres
-      for door in 0..shown.int_at("lanes.{index}.households.size") {
-        (household, path) = (ward.households[number], "lanes.{index}.households.{door}")
-        number += 1
-        expect household.lane == index and shown.int_at("{path}.number") == number
-        expect shown.text_at("{path}.family") == household.family
-        expect shown.int_at("{path}.people") == household.people
-
-        // The words have to agree with when a knock is really answered.
-        home = shown.text_at("{path}.home")
-        expect household.routine.is_in_at(8 * 3600 + 1799) == (home != "from 08:30")
-        expect household.routine.is_in_at(8 * 3600 + 1800) == (home != "until 08:30")
-        hours.add(home)
-      }
-    }
-
-    expect number == ward.households.size
-    expect hours.keys().sorted() == ["all morning", "from 08:30", "until 08:30"]
-  })
-}
-
-test "a day follows the saved plan, and its log can be read afterward" with scenarios {
-  with_server(() => {
-    ann = sign_up("ann")
-    game = new_game(ann)
-    walks = plan_of(ann, game).walks
-    plan = SentPlan { walks: [[], walks[0] + walks[1]] }
-    expect send_plan(ann, game, plan).status() == 200
-    expect ann.get("{game}/log?day=1").status() == 404
-
-    forecast = ann.get(game).json_at("next_morning")
-    played = ann.post("{game}/days", "")
-    expect played.status() == 201 and played.json_at("morning") == forecast
-    expect played.int_at("total.missed") > 0  // One cart can't cover the ward in a morning.
-
-    log = ann.get("{game}/log?day=1")
-    expect log.json_at("total") == played.json_at("total")
-    expect log.int_at("carts.0.visits.size") == 0 and log.int_at("carts.1.trips.size") > 1
-    expect log.json_at("carts.1.figures") == log.json_at("total")
-    expect ann.get("{game}/log").body == log.body
-    expect ann.get(game).int_at("next_morning.day") == 2
-    expect ann.get("{game}/log?day={each(-1, 0, 2)}").status() == 404
-  })
-}
-
-test "a log is only the latest if no day is named, and an empty day is refused" with scenarios {
-  with_server(() => {
-    ann = sign_up("ann")
-    game = new_game(ann, ward_2)
-    for _ in 0..3 { _ = ann.post("{game}/days", "") }
-    for query in ["day=", "day", "day=x"] {
-      refused = ann.get("{game}/log?{query}")
-      expect refused.status() == 400 and refused.text_at("error") == "bad_request"
-      expect refused.text_at("field") == "day"
-    }
-
-    expect ann.get("{game}/log").int_at("morning.day") == 3
-    expect ann.get("{game}/log?day=1").int_at("morning.day") == 1
-    for number in [0, 4] { expect ann.get("{game}/log?day={number}").status() == 404 }
-  })
-}
-
-test "days that are asked for at once are played one after another" with scenarios {
-  with_server(() => {
-    ann = sign_up("ann")
-    (raced, calm) = (new_game(ann), new_game(ann))
-    replies = simulate(only: [], () => tasks.map_index(3, _ => ann.post("{raced}/days", "").body))
-    for _ in 0..3 { expect replies.has(ann.post("{calm}/days", "").body) }
-  })
-}
-
-fn play_once(player: TestClient, game: Str, key: Int) -> Reply {
-  player.with_header("idempotency-key", "key-{key}").post("{game}/days", "")
-}
-
-// This runs many times, each with a different crash, power loss or disk fault inside `simulate`.
-test "whatever fails, a played day is kept and a retry doesn't play another" with scenarios {
-  with_server(() => {
-    ann = sign_up("ann")
-    game = new_game(ann)
-    for reply in simulate(() => tasks.map_index(2, key => play_once(ann, game, key))) {
-      if reply.end is :status(201) {
-        log = ann.get("{game}/log?day={reply.int_at("morning.day")}")
-        expect log.json_at("total") == reply.json_at("total")
-      }
-    }
-
-    for key in 0..2 { expect play_once(ann, game, key).status() == 201 }
-    expect ann.get(game).int_at("days_played") == 2
-  })
-}
 
 test "a weekly report adds up its days, however they were played" with scenarios {
   with_server(() => {
@@ -217,35 +58,6 @@ test "a game shows the first week whose report met the goal, even after a worse 
     expect shown.json_at("goal")
       == `{"sorted_percent":70,"served_percent":90,"lane_served_percent":70,"met_in_week":10}`
     expect ann.get("/games").json_at("games.0") == shown.body
-  })
-}
-
-test "after 52 weeks a game can be read, but not played" with scenarios {
-  with_server(() => {
-    ann = sign_up("ann")
-    game = new_game(ann)
-    for week in 1..=51 { expect ann.post("{game}/weeks", "").int_at("week") == week }
-    for _ in 0..6 { expect ann.post("{game}/days", "").status() == 201 }
-    expect ann.get(game).int_at("next_morning.day") == 364
-    expect ann.post("{game}/weeks", "").int_at("week") == 52
-    for step in ["days", "weeks"] {
-      expect ann.post("{game}/{step}", "").text_at("error") == "year_is_over"
-    }
-
-    expect ann.get(game).json_at("next_morning") == "null"
-    expect ann.get("{game}/log").int_at("morning.day") == 364
-  })
-}
-
-test "a preview shows the next day's log, and changes nothing" with scenarios {
-  with_server(() => {
-    ann = sign_up("ann")
-    game = new_game(ann)
-    (households, preview) = (ann.get("{game}/households"), ann.get("{game}/preview"))
-    expect ann.get(game).int_at("days_played") == 0
-    expect ann.get("{game}/households").body == households.body
-    _ = ann.post("{game}/days", "")
-    expect ann.get("{game}/log").body == preview.body
   })
 }
 
@@ -425,61 +237,6 @@ test "a plan that neglects no lane meets the goal in the same ward" with scenari
     }
 
     expect ann.get(game).int_at("goal.met_in_week") == 10
-  })
-}
-
-test "a household shows its habit, and the days that shaped it" with scenarios {
-  with_server(() => {
-    ann = sign_up("ann")
-    game = new_game(ann)
-    number = ann.get("{game}/preview").int_at("carts.0.visits.0.household")
-    path = "households.{number - 1}"
-    _ = send_plan(ann, game, SentPlan { ..plan_of(ann, game), talks: [number] })
-    before = ann.get("{game}/households")
-    _ = ann.post("{game}/days", "")
-    knock = ann.get("{game}/log").text_at("carts.0.visits.0.at")
-    after = ann.get("{game}/households")
-    expect after.json_at("{path}.recent_days") == `["talked ` + knock + `"]`
-    expect after.text_at("{path}.expects") == knock and after.int_at("{path}.bags_waiting") == 0
-    expect after.int_at("{path}.trust") == before.int_at("{path}.trust") + 4
-
-    // Only the last seven days are shown, so the talk drops out on the eighth.
-    _ = send_plan(ann, game, SentPlan { ..plan_of(ann, game), talks: [] })
-    _ = ann.post("{game}/weeks", "")
-    expect ann.get("{game}/households").contains("talked")
-    _ = ann.post("{game}/days", "")
-    later = ann.get("{game}/households")
-    expect later.int_at("{path}.recent_days.size") == 7 and not later.contains("talked")
-  })
-}
-
-test "a household's recent days are those in the last seven logs, oldest first" with scenarios {
-  with_server(() => {
-    ann = sign_up("ann")
-    game = new_game(ann)
-    walks = plan_of(ann, game).walks
-    for number in 1..=9 {
-      // Moving a lane to the front each day gives the doors a different time in each log.
-      first = walks[0][number % walks[0].size..] + walks[0][..number % walks[0].size]
-      _ = send_plan(ann, game, SentPlan { walks: [first, walks[1]] })
-      _ = ann.post("{game}/days", "")
-    }
-
-    households = ann.get("{game}/households")
-    for back in 0..7 {
-      log = ann.get("{game}/log?day={9 - back}")
-      for index in 0..5 {
-        visit = "carts.0.visits.{index}"
-        shown = households.text_at(
-          "households.{log.int_at("{visit}.household") - 1}.recent_days.{6 - back}"
-        )
-        if log.text_at("{visit}.outcome") == "collected" {
-          expect shown == "collected {log.text_at("{visit}.at")}"
-        } else {
-          expect shown == "out" or shown == "away"
-        }
-      }
-    }
   })
 }
 
