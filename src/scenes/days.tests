@@ -2,7 +2,6 @@
 import tasks
 import server/scenarios { Reply, TestClient }
 import /src/main { with_server }
-import ./replies
 import ./steps { new_game, plan_of, send_plan, SentPlan, sign_up, ward_2 }
 
 with scenarios

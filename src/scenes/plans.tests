@@ -4,7 +4,7 @@ import tasks
 import server/scenarios
 import /src/main { with_server }
 import ./replies { sum_of_lanes, units_at }
-import ./steps { new_game, plan_of, send_plan, SentPlan, sign_up }
+import ./steps { new_game, plan_of, send_plan, SentPlan, sign_up, ward_2 }
 
 with scenarios
 
@@ -36,6 +36,17 @@ test "a plan is saved as it was sent, and a refused one changes nothing" {
   })
 }
 
+test "talks come back in order and once each, and a plan of just walks has no talks or cover" {
+  with_server(() => {
+    ann = sign_up("ann")
+    game = new_game(ann, ward_2)
+    walks = plan_of(ann, game).walks
+    expect send_plan(ann, game, SentPlan { walks, talks: [9, 1, 9] }).json_at("talks") == "[1,9]"
+    bare = ann.put("{game}/plan", json.object().put("walks", walks).finish())
+    expect bare.json_at("talks") == "[]" and bare.json_at("cover") == "[[],[]]"
+  })
+}
+
 test "a refused plan says which lane or number is wrong" {
   with_server(() => {
     ann = sign_up("ann")
@@ -58,6 +69,36 @@ test "a refused plan says which lane or number is wrong" {
     last_household = SentPlan { walks: [first, second], talks: [130] }
     expect send_plan(ann, game, last_household).body
       == json.encode(SentPlan { ..last_household, cover: [[], []] })
+  })
+}
+
+test "a plan with two faults is refused for just one of them" {
+  with_server(() => {
+    ann = sign_up("ann")
+    game = new_game(ann, ward_2)
+    for (body, code, message) in [
+      (`{"walks":[["Z9-Z8"]]}`, "no_such_lane", "Lane 1 of walk 1 isn't in this ward."),
+      (
+        `{"walks":[[],[]],"cover":[["Z9-Z8"]]}`,
+        "no_such_lane",
+        "Lane 1 of cover 1 isn't in this ward.",
+      ),
+      (
+        `{"walks":[[]],"talks":[999]}`,
+        "wrong_number_of_walks",
+        "Give each of the 2 carts a walk, even an empty one.",
+      ),
+      (
+        `{"walks":[[],[]],"talks":[999]}`,
+        "no_such_household",
+        "The households are numbered from 1 to 116.",
+      ),
+      (`{"walks":[[],[]],"cover":[[]]}`, "lane_left_out", "No cart walks A1-B1."),
+    ] {
+      refused = ann.put("{game}/plan", body)
+      expect refused.status() == 400
+      expect refused.body == json.object().put("error", code).put("message", message).finish()
+    }
   })
 }
 

@@ -1,8 +1,9 @@
 // Weekly reports, and meeting the goal.
+import json
 import server/scenarios
 import /src/main { with_server }
-import ./replies { on_lane, units_at }
-import ./steps { new_game, send_plan, SentPlan, sign_up, ward_2 }
+import ./replies { fields_at, on_lane, units_at }
+import ./steps { new_game, plan_of, send_plan, SentPlan, sign_up, ward_2 }
 
 with scenarios
 
@@ -43,6 +44,49 @@ test "a weekly report adds up its days, however they were played" {
     _ = ann.post("{by_week}/days", "")
     expect ann.post("{by_week}/weeks", "").body == reports.json_at("weeks.0")
     expect ann.get("{by_week}/log").body == ann.get("{by_day}/log?day=7").body
+  })
+}
+
+test "a retry with one key gets the same report, and doesn't play another week" {
+  with_server(() => {
+    ann = sign_up("ann")
+    game = new_game(ann, ward_2)
+    _ = ann.post("{game}/days", "")
+    keyed = ann.with_header("idempotency-key", "k")
+    (first, retry) = (keyed.post("{game}/weeks", ""), keyed.post("{game}/weeks", ""))
+    expect first.status() == 201 and retry.status() == 201 and retry.body == first.body
+    expect first.int_at("total.missed") == 111 and ann.get(game).int_at("days_played") == 7
+  })
+}
+
+test "a large ward's year has these first and last reports, which a later plan leaves alone" {
+  set_time_limit(120s)
+  with_server(() => {
+    ann = sign_up("ann")
+    game = new_game(ann, `{"seed":91,"size":"large"}`)
+    first = ann.post("{game}/weeks", "")
+    expect fields_at(first, "total", "collected out missed unloading_trips") == "2606 681 0 97"
+    expect fields_at(first, "total", "fees recycling_income hours_separating")
+      == "7818.00 7084.40 28.02"
+    expect fields_at(first, "neglected_lanes", "size 0 14") == `15 "A1-A2" "B5-C5"`
+
+    for _ in 2..=51 { _ = ann.post("{game}/weeks", "") }
+    last = ann.post("{game}/weeks", "")
+    expect fields_at(last, "total", "collected out missed sorted_percent served_percent")
+      == "2511 624 156 94 76"
+    households = json.parse(ann.get("{game}/households").body)
+    var bags_waiting = 0
+    for household in households.at("households").items() {
+      bags_waiting += household.at("bags_waiting").int()
+    }
+
+    expect bags_waiting == 26_312
+
+    preview = ann.get("{game}/preview")
+    expect preview.status() == 409 and preview.text_at("error") == "year_is_over"
+    expect ann.get("{game}/lanes?week=53").status() == 404
+    expect send_plan(ann, game, SentPlan { ..plan_of(ann, game), talks: [3] }).status() == 200
+    expect ann.get("{game}/weeks").json_at("weeks.51") == last.body
   })
 }
 
