@@ -12,11 +12,15 @@ import ./rounds {
   answered_by_those_home, delivered, experience_of, is_honest, make_rounds, opened_its_door, Round,
   waiting,
 }
-import ./tally { accounts_for, counts_up, Figure, of_bag, of_cart, of_experience, of_ward, Tally }
+import ./tally {
+  accounts_for_round, counts_cart_households, Figure, of_bag, of_cart, of_experience, of_ward,
+  Tally,
+}
 import ./ward { Seed, Ward, WardSize }
 import ./weeks {
-  add_up, days_per_week, enter_lanes, is_entered, still_agrees, week_adds_up, lanes_match_carts,
-  LaneBooks, agrees, Week, weeks_in,
+  weeks_sum_their_days, days_per_week, enter_lanes, is_entered, lanes_still_sum_to_days,
+  lanes_sum_to_carts_through_days, week_lanes_sum_to_carts, LaneBooks, weekly_lanes_sum_to_days,
+  Week, weeks_in,
 }
 
 // A game can go on for 52 weeks. Its days are numbered from 1.
@@ -51,7 +55,7 @@ pub type Game {
   }
   claim every method { @ward == old @ward }
   claim every method {
-    if (old self).lanes_add_up() { @lanes_add_up() }
+    if (old self).lane_books_sum_to_books() { @lane_books_sum_to_books() }
   }
 
 pub Game is store.Row
@@ -72,13 +76,13 @@ pub data YearIsOver {}
 
 // This is true of a game that has no lane figures yet, and every method keeps it so. It isn't a
 // claim of the type, so that reading a saved game doesn't have to add up all of its books.
-pub spec fn Game.lanes_add_up(self) -> Bool {
-  every figure: Figure { agrees(figure, @lane_books, @books) }
+pub spec fn Game.lane_books_sum_to_books(self) -> Bool {
+  every figure: Figure { weekly_lanes_sum_to_days(figure, @lane_books, @books) }
 }
 
 pub fn Game.new(seed: Seed, size: WardSize) -> Game {
   claim result.books.is_empty() and result.doorsteps.all(doorstep => doorstep.is_empty())
-  claim result.lanes_add_up()
+  claim result.lane_books_sum_to_books()
 
   ward = Ward.invent(seed, size)
   var rng = random.stream(seed, 0)  // The mornings have the streams from 1 on.
@@ -117,17 +121,17 @@ pub fn Game.days_played(self) -> Size { @books.size }
 pub fn Game.is_over(self) -> Bool { @days_played() >= last_day }
 
 pub fn Game.weeks(self) -> List<Week> {
-  claim add_up(result, @books, @ward.size.carts)
+  claim weeks_sum_their_days(result, @books, @ward.size.carts)
   claim every index, week in result { week.lanes == @lane_books.get(index) }
-  claim if @lanes_add_up() {
-    every week in result { lanes_match_carts(week) }
+  claim if @lane_books_sum_to_books() {
+    every week in result { week_lanes_sum_to_carts(week) }
   }
 
   all_weeks = weeks_in(@books, @lane_books, @ward.size.carts)
   prove every index, week in all_weeks {
-    if @lanes_add_up() { lanes_match_carts(week) }
+    if @lane_books_sum_to_books() { week_lanes_sum_to_carts(week) }
   } by {
-    week_adds_up(index, week, @lane_books, @books)
+    lanes_sum_to_carts_through_days(index, week, @lane_books, @books)
   }
 
   all_weeks
@@ -223,8 +227,8 @@ pub fn Game.play_day(edit self) -> Day {
     result.tallies.size == @plan.walks.size
       and result.rounds.size == @plan.walks.size
       and every cart, tally in result.tallies {
-        accounts_for(tally, result.rounds[cart])
-          and counts_up(
+        accounts_for_round(tally, result.rounds[cart])
+          and counts_cart_households(
             tally,
             along(
               @plan.on_morning(result.conditions.absent_cart).walks[cart],
@@ -281,7 +285,7 @@ pub fn Game.play_day(edit self) -> Day {
   prove every figure: Figure {
     tallies.sum(tally => of_cart(figure, tally)) == of_ward(figure, experiences, rounds)
   } by {
-    carts_add_up(figure, plan, @ward, experiences, rounds, tallies)
+    day_carts_sum_to_ward(figure, plan, @ward, experiences, rounds, tallies)
   }
 
   proof fees_add_up(experiences, rounds, tallies)
@@ -289,9 +293,11 @@ pub fn Game.play_day(edit self) -> Day {
   lanes = lane_days(@ward, plan, morning.conditions.absent_cart, rounds, experiences, @doorsteps)
   enter_lanes(edit @lane_books, @ward, @days_played(), lanes, experiences)
   prove every figure: Figure {
-    if agrees(figure, old @lane_books, @books) { agrees(figure, @lane_books, @books + [tallies]) }
+    if weekly_lanes_sum_to_days(figure, old @lane_books, @books) {
+      weekly_lanes_sum_to_days(figure, @lane_books, @books + [tallies])
+    }
   } by {
-    still_agrees(figure, old @lane_books, @lane_books, @books, tallies, lanes)
+    lanes_still_sum_to_days(figure, old @lane_books, @lane_books, @books, tallies, lanes)
   }
 
   @books.push(tallies)

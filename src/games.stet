@@ -5,12 +5,12 @@ import server/http { Created, Reply, Request, Response, SignedIn }
 import server/verbs { Verbs }
 import ./access
 import ./game { Game }
-import ./lanes { goal_lane_served_percent, is_looked_after }
+import ./goal { goal_lane_served_percent, goal_served_percent, goal_sorted_percent }
 import ./room { room_for_games }
 import ./state { database }
 import ./views { MorningView }
 import ./ward { Seed, WardSize }
-import ./weeks { goal_served_percent, goal_sorted_percent }
+import ./weeks { leaves_no_lane_behind }
 
 pub fn add_routes(edit router: http.Router<Text>) {
   router.write("POST /games", create)
@@ -43,10 +43,7 @@ GoalView is Json { writes_null = true }
 fn game_view(id: Str, game: Game) -> GameView {
   // A game is never shown as won in a week that neglected a lane.
   claim if result.goal.met_in_week is some(week) {
-    week >= 1
-      and if game.lane_books.get(week - 1) is some(lanes) {
-        every lane in lanes { is_looked_after(lane) }
-      }
+    1 <= week <= game.weeks().size and leaves_no_lane_behind(game.weeks()[week - 1])
   }
 
   morning = game.next_morning()

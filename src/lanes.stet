@@ -3,6 +3,7 @@ part proofs/lanes
 
 import ./bags { Bag, weight }
 import ./clock { Seconds }
+import ./goal { goal_lane_served_percent }
 import ./habits { Experience }
 import ./plan { Plan }
 import ./rounds { Round, Visit }
@@ -81,7 +82,7 @@ pub fn lane_days(
   prove every figure: Figure {
     lanes.sum(lane => of_lane(figure, lane.tally)) == of_ward(figure, experiences, rounds)
   } by {
-    lanes_add_up(figure, lanes, ward, experiences, rounds, bags)
+    day_lanes_sum_to_ward(figure, lanes, ward, experiences, rounds, bags)
   }
 
   lanes
@@ -98,7 +99,7 @@ fn LaneDay.of(
   all_experiences: [Experience],
   doorsteps: [List<Bag>],
 ) -> LaneDay {
-  claim counts_up(
+  claim accounts_for_lane(
     result.tally,
     on_lane(lane, ward, all_experiences),
     from_lane(lane, ward, all_bags),
@@ -136,7 +137,7 @@ fn LaneDay.of(
 
 // The tally counts each of these households' days once, with a fee for each collection, and weighs
 // each of these bags once.
-spec fn counts_up(tally: LaneTally, experiences: [Experience], bags: [Bag]) -> Bool {
+spec fn accounts_for_lane(tally: LaneTally, experiences: [Experience], bags: [Bag]) -> Bool {
   tally.collected == experiences.count(experience => experience is :collected(_, _))
     and tally.talks == experiences.count(experience => experience is :collected(_, true))
     and tally.out == experiences.count_of(:out)
@@ -155,9 +156,6 @@ spec fn on_lane(lane: Int, ward: Ward, experiences: [Experience]) -> [Experience
 spec fn from_lane(lane: Int, ward: Ward, bags: [Bag]) -> [Bag] {
   bags.filter(bag => ward.households.get(bag.household)?.lane == lane)
 }
-
-// A lane is neglected in a week when less than this share of its due visits end in a collection.
-pub const goal_lane_served_percent = 70
 
 // One lane's week so far. A household that's in neither list has had a collection.
 pub data LaneWeek {

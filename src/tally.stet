@@ -32,7 +32,7 @@ pub data Tally {
 }
 
 // The tally has the weight, the sales and the time of just this round, at the README's prices.
-pub spec fn accounts_for(tally: Tally, round: Round) -> Bool {
+pub spec fn accounts_for_round(tally: Tally, round: Round) -> Bool {
   clean = round.delivered.sum(bag => if bag.is_sorted { bag.dry } else { 0 })
   soiled = round.delivered.sum(bag => if bag.is_sorted { 0 } else { bag.dry })
   tally.sorted_grams
@@ -48,7 +48,7 @@ pub spec fn accounts_for(tally: Tally, round: Round) -> Bool {
 }
 
 // The tally counts each of these households' days once, with a fee for each collection.
-pub spec fn counts_up(tally: Tally, experiences: [Experience]) -> Bool {
+pub spec fn counts_cart_households(tally: Tally, experiences: [Experience]) -> Bool {
   tally.collected == experiences.count(experience => experience is :collected(_, _))
     and tally.talks == experiences.count(experience => experience is :collected(_, true))
     and tally.out == experiences.count_of(:out)
@@ -58,7 +58,7 @@ pub spec fn counts_up(tally: Tally, experiences: [Experience]) -> Bool {
 
 // `experiences` are those of the households on this cart's lanes.
 pub fn Tally.of(round: Round, experiences: [Experience]) -> Tally {
-  claim accounts_for(result, round) and counts_up(result, experiences)
+  claim accounts_for_round(result, round) and counts_cart_households(result, experiences)
 
   // Only a household that handed over its bags pays, and all that was delivered is weighed once.
   claim result.fees.units == 300 * experiences.count(experience => experience is :collected(_, _))

@@ -18,7 +18,7 @@ fn hours(time: Seconds) -> Hours {
   Hours.from_ratio(time, hour, :half_up) else panic("hundredths of an hour are fewer than seconds")
 }
 
-pub data Figures {
+pub data TallyView {
   fees: Rupees,
   recycling_income: Rupees,
   hours_separating: Hours,
@@ -36,18 +36,18 @@ pub data Figures {
   talks: Int,
 }
 
-pub Figures is Json { writes_null = true }
+pub TallyView is Json { writes_null = true }
 
 // The figures that the cooperative watches are the sums of these tallies. A hundredth of an hour
 // is 36 seconds, so the hours are at most 18 seconds off.
-spec fn shows(shown: Figures, tallies: [Tally]) -> Bool {
+spec fn shows(shown: TallyView, tallies: [Tally]) -> Bool {
   shown.fees == tallies.sum(tally => tally.fees)
     and shown.recycling_income == tallies.sum(tally => tally.recycling_income)
     and -18 <= 36 * shown.hours_separating.units - tallies.sum(tally => tally.separating_time) <= 18
 }
 
-pub fn figures(tally: Tally) -> Figures {
-  Figures {
+pub fn tally_view(tally: Tally) -> TallyView {
+  TallyView {
     fees: tally.fees,
     recycling_income: tally.recycling_income,
     hours_separating: hours(tally.separating_time),
@@ -66,7 +66,7 @@ pub fn figures(tally: Tally) -> Figures {
   }
 }
 
-pub data LaneFigures {
+pub data LaneTallyView {
   collected: Int,
   out: Int,
   missed: Int,
@@ -80,10 +80,10 @@ pub data LaneFigures {
   bags_waiting: Int,
 }
 
-pub LaneFigures is Json { writes_null = true }
+pub LaneTallyView is Json { writes_null = true }
 
-fn lane_figures(tally: LaneTally) -> LaneFigures {
-  LaneFigures {
+fn lane_tally_view(tally: LaneTally) -> LaneTallyView {
+  LaneTallyView {
     collected: tally.collected,
     out: tally.out,
     missed: tally.missed(),
@@ -106,12 +106,12 @@ pub fn morning_view(day: Int, conditions: Conditions) -> MorningView {
   MorningView { day, weather, is_festival, absent_cart: absent_cart.map(cart => cart + 1) }
 }
 
-pub data DaySummary is Json { morning: MorningView, total: Figures }
+pub data DaySummary is Json { morning: MorningView, total: TallyView }
 
 pub fn day_summary(day: Day) -> DaySummary {
   DaySummary {
     morning: morning_view(day.number, day.conditions),
-    total: figures(tally.total(day.tallies)),
+    total: tally_view(tally.total(day.tallies)),
   }
 }
 
@@ -120,8 +120,8 @@ pub data WeekReport {
   days: Int,
   meets_goal: Bool,
   neglected_lanes: List<Text>?,
-  total: Figures,
-  carts: List<Figures>,
+  total: TallyView,
+  carts: List<TallyView>,
 }
 
 pub WeekReport is Json { writes_null = true }
@@ -146,8 +146,8 @@ pub fn week_reports(streets: Streets, weeks: [Week]) -> List<WeekReport> {
     meets_goal: weeks[index].meets_goal(),
     neglected_lanes: weeks[index].neglected_lanes()
       .map(lanes => lanes.map(lane => streets.lane_name(lane))),
-    total: figures(tally.total(weeks[index].carts)),
-    carts: weeks[index].carts.map(figures),
+    total: tally_view(tally.total(weeks[index].carts)),
+    carts: weeks[index].carts.map(tally_view),
   })
 }
 
@@ -155,7 +155,7 @@ pub data WeekLanes is Json { week: Int, days: Int, lanes: List<LaneWeekView> }
 
 pub data LaneWeekView {
   name: Text,
-  figures: Flat<LaneFigures>,
+  figures: Flat<LaneTallyView>,
   left_out: List<Int>,
   is_neglected: Bool,
 }
@@ -173,7 +173,7 @@ pub fn week_lanes(streets: Streets, index: Size, week: Week) -> WeekLanes? {
 fn lane_week_view(name: Str, lane: LaneWeek) -> LaneWeekView {
   LaneWeekView {
     name,
-    figures: Flat(lane_figures(lane.tally)),
+    figures: Flat(lane_tally_view(lane.tally)),
     left_out: lane.left_out.map(household => household + 1),
     is_neglected: lane.is_neglected(),
   }
@@ -181,7 +181,7 @@ fn lane_week_view(name: Str, lane: LaneWeek) -> LaneWeekView {
 
 pub data DayLog {
   morning: MorningView,
-  total: Figures,
+  total: TallyView,
   carts: List<RoundView>,
   lanes: List<LaneDayView>?,
 }
@@ -193,7 +193,7 @@ pub data LaneDayView {
   cart: Int,
   first_knock: Text?,
   last_knock: Text?,
-  figures: Flat<LaneFigures>,
+  figures: Flat<LaneTallyView>,
 }
 
 pub LaneDayView is Json { writes_null = true }
@@ -201,7 +201,7 @@ pub LaneDayView is Json { writes_null = true }
 pub data RoundView {
   cart: Int,
   back_at: Text,
-  figures: Figures,
+  figures: TallyView,
   trips: List<TripView>,
   visits: List<VisitView>,
 }
@@ -228,7 +228,7 @@ fn lane_day_view(name: Str, lane: LaneDay) -> LaneDayView {
     cart: lane.cart + 1,
     first_knock: lane.first_knock.map(time_text),
     last_knock: lane.last_knock.map(time_text),
-    figures: Flat(lane_figures(lane.tally)),
+    figures: Flat(lane_tally_view(lane.tally)),
   }
 }
 
@@ -236,7 +236,7 @@ fn round_view(streets: Streets, cart: Size, round: Round, tally: Tally) -> Round
   RoundView {
     cart: cart + 1,
     back_at: time_text(round.ended),
-    figures: figures(tally),
+    figures: tally_view(tally),
     trips: round.trips.map(trip => TripView {
       from: place_name(streets, trip.from),
       began: time_text(trip.began),

@@ -35,7 +35,7 @@ const busy_lane = LaneTally {
 }
 
 test "each figure is shown under its own name, in its own unit" {
-  expect json.encode(figures(busy))
+  expect json.encode(tally_view(busy))
     == `{"fees":90.00,"recycling_income":123.45,"hours_separating":0.50,"hours_on_rounds":3.25,`
       + `"hours_on_unloading_trips":1.10,"unloading_trips":3,"metres_walked":2750,`
       + `"sorted_kg":12.345,"mixed_kg":37.035,"sorted_percent":25,`
@@ -43,7 +43,7 @@ test "each figure is shown under its own name, in its own unit" {
 }
 
 test "an idle cart's percentages are null, and not 0 or left out" {
-  shown = json.encode(figures(Tally {}))
+  shown = json.encode(tally_view(Tally {}))
   expect shown.contains(`"sorted_percent":null`) and shown.contains(`"served_percent":null`)
 }
 
@@ -131,7 +131,7 @@ test "a log shows each cart's own trips and knocks" {
   log = day_log(two_lanes, sample_day())
   (carts, sent) = (log.carts, json.parse(json.encode(log)))
   expect carts.map(cart => (cart.cart, cart.back_at)) == [(1, "11:14"), (2, "07:12")]
-  expect carts.map(cart => cart.figures) == [figures(busy), figures(quiet)]
+  expect carts.map(cart => cart.figures) == [tally_view(busy), tally_view(quiet)]
   expect sent.at("carts").item(0).at("trips").json()
     == `[{"from":"B1-C1","began":"10:42","ended":"11:01","metres":300,"kg":38.250},`
       + `{"from":"C1","began":"11:02","ended":"11:14","metres":200,"kg":39.001}]`
@@ -149,7 +149,7 @@ test "a day's summary and its log show its own morning, and the total of all its
   expect summary.morning
     == MorningView { day: 12, weather: :rain, is_festival: true, absent_cart: 3 }
   expect summary.total.fees == 93 and summary.total.hours_on_rounds == 3.45
-  expect summary.total == figures(tally.total([busy, quiet]))
+  expect summary.total == tally_view(tally.total([busy, quiet]))
   expect log.morning == summary.morning and log.total == summary.total
 }
 
@@ -164,8 +164,8 @@ test "weeks are numbered from 1, and each shows its own carts, total and goal" {
   expect reports.map(
     report => (report.week, report.days, report.meets_goal, report.total.collected)
   ) == [(1, 7, false, 31), (2, 7, true, 2), (3, 2, false, 1)]
-  expect reports[0].carts == [figures(busy), figures(quiet)]
-  expect reports[2].carts == [figures(quiet), figures(Tally {})]
+  expect reports[0].carts == [tally_view(busy), tally_view(quiet)]
+  expect reports[2].carts == [tally_view(quiet), tally_view(Tally {})]
 }
 
 test "a report names its neglected lanes, and has null if its week has no lane figures" {

@@ -1,16 +1,13 @@
 // Weekly reports, and the goal that a player works toward.
 part proofs/weeks
 
+import ./goal { goal_served_percent, goal_sorted_percent }
 import ./habits { Experience }
 import ./lanes { is_looked_after, LaneDay, LaneWeek, of_lane, start_week }
 import ./tally { Figure, is_sum_of, of_cart, Tally, total }
 import ./ward { Ward }
 
 pub const days_per_week = 7
-
-// The goal is one whole week in which both of these are reached, and no lane is neglected.
-pub const goal_sorted_percent = 70
-pub const goal_served_percent = 90
 
 // `days` is less than 7 for a week that's still being played. `lanes` is none if one of its days
 // was played before lanes had figures.
@@ -21,7 +18,7 @@ pub data Week { days: Size, carts: List<Tally>, lanes: List<LaneWeek>? }
 pub type LaneBooks = Map<Size, List<LaneWeek>>
 
 // Every day is in one week, and each of a cart's figures is the sum of just that week's days.
-pub spec fn add_up(weeks: [Week], books: [List<Tally>], carts: Int) -> Bool {
+pub spec fn weeks_sum_their_days(weeks: [Week], books: [List<Tally>], carts: Int) -> Bool {
   weeks.size == books.size.ceil_div(7) and every index, week in weeks {
     days = books[7 * index..min(7 * index + 7, books.size)]
     week.days == days.size
@@ -43,14 +40,18 @@ spec fn days_of(index: Size, books: [List<Tally>]) -> [List<Tally>] {
 }
 
 // In each week that has lane figures, this one adds up to the same over its lanes as over its days.
-pub spec fn agrees(figure: Figure, lane_books: LaneBooks, books: [List<Tally>]) -> Bool {
+pub spec fn weekly_lanes_sum_to_days(
+  figure: Figure,
+  lane_books: LaneBooks,
+  books: [List<Tally>],
+) -> Bool {
   every index, lanes in lane_books {
     of_lanes(figure, lanes) == of_days(figure, days_of(index, books))
   }
 }
 
 // If the week has lane figures, they add up to the same as its carts' do.
-pub spec fn lanes_match_carts(week: Week) -> Bool {
+pub spec fn week_lanes_sum_to_carts(week: Week) -> Bool {
   if week.lanes is some(lanes) {
     every figure: Figure {
       of_lanes(figure, lanes) == week.carts.sum(tally => of_cart(figure, tally))
@@ -60,7 +61,7 @@ pub spec fn lanes_match_carts(week: Week) -> Bool {
 
 // `books` has a tally for each cart on each day played.
 pub fn weeks_in(books: [List<Tally>], lane_books: LaneBooks, carts: Size) -> List<Week> {
-  claim add_up(result, books, carts)
+  claim weeks_sum_their_days(result, books, carts)
   claim every index, week in result { week.lanes == lane_books.get(index) }
 
   List.filled_by(books.size.ceil_div(days_per_week), index => {

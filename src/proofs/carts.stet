@@ -3,7 +3,7 @@
 part of game
 
 // What the household at `index` adds to a figure of the cart that has this walk.
-spec fn share(
+spec fn share_of_walk(
   figure: Figure,
   walk: [Leg],
   ward: Ward,
@@ -37,7 +37,7 @@ proof fn walks_cover_the_ward(figure: Figure, plan: Plan, ward: Ward, experience
   indexes = range_list(0, experiences.size)
 
   prove every index in indexes {
-    plan.walks.sum(walk => share(figure, walk, ward, experiences, index))
+    plan.walks.sum(walk => share_of_walk(figure, walk, ward, experiences, index))
       == of_experience(figure, experiences.get(index) else :away)
   } by {
     one_walk_has_it(plan.walks, ward.households[index].lane)
@@ -46,14 +46,14 @@ proof fn walks_cover_the_ward(figure: Figure, plan: Plan, ward: Ward, experience
   sum_by_rows_or_columns(
     plan.walks,
     indexes,
-    (walk, index) => share(figure, walk, ward, experiences, index),
+    (walk, index) => share_of_walk(figure, walk, ward, experiences, index),
     walk => along(walk, ward, experiences).sum(experience => of_experience(figure, experience)),
     index => of_experience(figure, experiences.get(index) else :away),
   )
 }
 
 proof fn one_cart_adds_up(figure: Figure, tally: Tally, round: Round, experiences: [Experience]) {
-  require accounts_for(tally, round) and counts_up(tally, experiences)
+  require accounts_for_round(tally, round) and counts_cart_households(tally, experiences)
 
   claim of_cart(figure, tally)
       == experiences.sum(experience => of_experience(figure, experience))
@@ -62,7 +62,7 @@ proof fn one_cart_adds_up(figure: Figure, tally: Tally, round: Round, experience
   }
 }
 
-proof fn carts_add_up(
+proof fn day_carts_sum_to_ward(
   figure: Figure,
   plan: Plan,
   ward: Ward,
@@ -74,8 +74,8 @@ proof fn carts_add_up(
   require tallies.size == plan.walks.size and rounds.size == plan.walks.size
   require every household in ward.households { household.lane < plan.lane_count }
   require every cart, tally in tallies {
-    accounts_for(tally, rounds[cart])
-      and counts_up(tally, along(plan.walks[cart], ward, experiences))
+    accounts_for_round(tally, rounds[cart])
+      and counts_cart_households(tally, along(plan.walks[cart], ward, experiences))
   }
 
   claim tallies.sum(tally => of_cart(figure, tally)) == of_ward(figure, experiences, rounds)

@@ -2,14 +2,14 @@
 part of lanes
 
 // This is `amount` if the household is on the lane.
-spec fn share(lane: Int, ward: Ward, household: Int, amount: Int) -> Int {
+spec fn share_of_lane(lane: Int, ward: Ward, household: Int, amount: Int) -> Int {
   if ward.households.get(household)?.lane == lane { amount } else { 0 }
 }
 
 proof fn just_one_lane(count: Int, ward: Ward, household: Int, amount: Int) {
   require count >= 0 and 0 <= household < ward.households.size
 
-  claim range_list(0, count).sum(lane => share(lane, ward, household, amount))
+  claim range_list(0, count).sum(lane => share_of_lane(lane, ward, household, amount))
     == if ward.households[household].lane < count { amount } else { 0 }
 
   if count > 0 { just_one_lane(count - 1, ward, household, amount) }
@@ -27,13 +27,23 @@ proof fn lanes_cover_households(figure: Figure, count: Int, ward: Ward, experien
   prove every lane in 0..count {
     on_lane(lane, ward, experiences).sum(experience => of_experience(figure, experience))
       == indexes.sum(
-        index => share(lane, ward, index, of_experience(figure, experiences.get(index) else :away))
+        index => share_of_lane(
+          lane,
+          ward,
+          index,
+          of_experience(figure, experiences.get(index) else :away),
+        )
       )
   }
 
   prove every index in indexes {
     range_list(0, count).sum(
-      lane => share(lane, ward, index, of_experience(figure, experiences.get(index) else :away))
+      lane => share_of_lane(
+        lane,
+        ward,
+        index,
+        of_experience(figure, experiences.get(index) else :away),
+      )
     ) == of_experience(figure, experiences.get(index) else :away)
   } by {
     just_one_lane(count, ward, index, of_experience(figure, experiences.get(index) else :away))
@@ -42,7 +52,7 @@ proof fn lanes_cover_households(figure: Figure, count: Int, ward: Ward, experien
   sum_by_rows_or_columns(
     range_list(0, count),
     indexes,
-    (lane, index) => share(
+    (lane, index) => share_of_lane(
       lane,
       ward,
       index,
@@ -62,7 +72,7 @@ proof fn lanes_cover_bags(figure: Figure, count: Int, ward: Ward, bags: [Bag]) {
     == bags.sum(bag => of_bag(figure, bag))
 
   prove every bag in bags {
-    range_list(0, count).sum(lane => share(lane, ward, bag.household, of_bag(figure, bag)))
+    range_list(0, count).sum(lane => share_of_lane(lane, ward, bag.household, of_bag(figure, bag)))
       == of_bag(figure, bag)
   } by {
     just_one_lane(count, ward, bag.household, of_bag(figure, bag))
@@ -71,7 +81,7 @@ proof fn lanes_cover_bags(figure: Figure, count: Int, ward: Ward, bags: [Bag]) {
   sum_by_rows_or_columns(
     range_list(0, count),
     bags,
-    (lane, bag) => share(lane, ward, bag.household, of_bag(figure, bag)),
+    (lane, bag) => share_of_lane(lane, ward, bag.household, of_bag(figure, bag)),
     lane => from_lane(lane, ward, bags).sum(bag => of_bag(figure, bag)),
     bag => of_bag(figure, bag),
   )
@@ -83,7 +93,7 @@ proof fn one_lane_adds_up(
   experiences: [Experience],
   bags: [Bag],
 ) {
-  require counts_up(tally, experiences, bags)
+  require accounts_for_lane(tally, experiences, bags)
 
   claim of_lane(figure, tally)
       == experiences.sum(experience => of_experience(figure, experience))
@@ -97,7 +107,7 @@ proof fn bags_of_all_rounds(figure: Figure, rounds: [Round]) {
     == rounds.sum(round => round.delivered.sum(bag => of_bag(figure, bag)))
 }
 
-proof fn lanes_add_up(
+proof fn day_lanes_sum_to_ward(
   figure: Figure,
   lanes: [LaneDay],
   ward: Ward,
@@ -110,7 +120,7 @@ proof fn lanes_add_up(
   require every household in ward.households { household.lane < lanes.size }
   require every bag in bags { bag.household < ward.households.size }
   require every lane, day in lanes {
-    counts_up(day.tally, on_lane(lane, ward, experiences), from_lane(lane, ward, bags))
+    accounts_for_lane(day.tally, on_lane(lane, ward, experiences), from_lane(lane, ward, bags))
   }
 
   claim lanes.sum(lane => of_lane(figure, lane.tally)) == of_ward(figure, experiences, rounds)

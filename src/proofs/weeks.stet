@@ -2,7 +2,7 @@
 part of weeks
 
 // Adding a day to the books, and its lanes to their week, keeps the two in agreement.
-pub proof fn still_agrees(
+pub proof fn lanes_still_sum_to_days(
   figure: Figure,
   before: LaneBooks,
   after: LaneBooks,
@@ -13,9 +13,10 @@ pub proof fn still_agrees(
   require books.size < 364 and is_entered(before, after, books.size, lanes)
   require lanes.sum(lane => of_lane(figure, lane.tally))
     == tallies.sum(tally => of_cart(figure, tally))
-  require agrees(figure, before, books) and every index, _ in before { 7 * index < books.size }
+  require weekly_lanes_sum_to_days(figure, before, books)
+    and every index, _ in before { 7 * index < books.size }
 
-  claim agrees(figure, after, books + [tallies])
+  claim weekly_lanes_sum_to_days(figure, after, books + [tallies])
 
   latest = Size(books.size / 7)
   prove days_of(latest, books + [tallies]) == days_of(latest, books) + [tallies]
@@ -35,7 +36,7 @@ proof fn total_adds_up(figure: Figure, whole: Tally, parts: [Tally]) {
 }
 
 // Adding a figure day by day gives the same as adding it cart by cart.
-proof fn days_match_carts(figure: Figure, days: [List<Tally>], carts: [Tally]) {
+proof fn days_sum_to_carts(figure: Figure, days: [List<Tally>], carts: [Tally]) {
   require every day in days { day.size == carts.size }
   require every cart, tally in carts { is_sum_of(tally, days.map(day => day[cart])) }
 
@@ -56,22 +57,27 @@ proof fn days_match_carts(figure: Figure, days: [List<Tally>], carts: [Tally]) {
   )
 }
 
-pub proof fn week_adds_up(index: Size, week: Week, lane_books: LaneBooks, books: [List<Tally>]) {
+pub proof fn lanes_sum_to_carts_through_days(
+  index: Size,
+  week: Week,
+  lane_books: LaneBooks,
+  books: [List<Tally>],
+) {
   require every day in books { day.size == week.carts.size }
   require every cart, tally in week.carts {
     is_sum_of(tally, days_of(index, books).map(day => day[cart]))
   }
 
   require week.lanes == lane_books.get(index)
-    and every figure: Figure { agrees(figure, lane_books, books) }
+    and every figure: Figure { weekly_lanes_sum_to_days(figure, lane_books, books) }
 
-  claim lanes_match_carts(week)
+  claim week_lanes_sum_to_carts(week)
 
   if week.lanes is some(lanes) {
     prove every figure: Figure {
       of_lanes(figure, lanes) == week.carts.sum(tally => of_cart(figure, tally))
     } by {
-      days_match_carts(figure, days_of(index, books), week.carts)
+      days_sum_to_carts(figure, days_of(index, books), week.carts)
     }
   }
 }
