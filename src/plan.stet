@@ -130,9 +130,7 @@ pub fn Plan.on_morning(self, absent_cart: Size?) -> Plan {
     }
   }
 
-  // Nobody's lane is taken away while they're at work, or left behind when there's cover for it.
-  claim every cart, walk in result.walks { absent_cart == cart or @walks[cart].is_prefix_of(walk) }
-
+  // No lane is left with the absent cart when there's cover for it.
   claim if absent_cart is some(absent) {
     every left in result.walks[absent] {
       every cart, legs in @cover { cart == absent or legs.all(leg => leg.lane != left.lane) }

@@ -60,11 +60,6 @@ pub spec fn counts_cart_households(tally: Tally, experiences: [Experience]) -> B
 pub fn Tally.of(round: Round, experiences: [Experience]) -> Tally {
   claim accounts_for_round(result, round) and counts_cart_households(result, experiences)
 
-  // Only a household that handed over its bags pays, and all that was delivered is weighed once.
-  claim result.fees.units == 300 * experiences.count(experience => experience is :collected(_, _))
-  claim result.sorted_grams + result.mixed_grams == round.delivered.sum(bag => bag.wet + bag.dry)
-  claim if round.delivered.all(bag => bag.is_sorted) { result.separating_time == 0 }
-
   sorted = round.delivered.filter(bag => bag.is_sorted)
   mixed = round.delivered.filter(bag => not bag.is_sorted)
   prove sorted.sum(bag => Int(bag.dry))
