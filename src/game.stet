@@ -1,5 +1,5 @@
 // One player's game: a ward, the standing plan, and what the days so far have left behind.
-part proofs/carts
+part day_terms, proofs/carts
 
 import random
 import server/store
@@ -157,13 +157,19 @@ pub fn Game.follows(self, earlier: Game) -> Bool {
         and @lane_books == earlier.lane_books))
 }
 
+// The claims are grouped by subject, and day_terms.stet defines the terms that they use.
 pub fn Game.play_day(edit self) -> Day {
+  // The next day is played, unless the year is over.
   claim fails == ((old @books).size >= 364)
   claim if fails { identical(self, old self) }
-  claim @plan == old @plan
-  claim if succeeds { result.conditions == (old self).next_morning().conditions }
+  claim if succeeds {
+    @days_played() == (old @books).size + 1
+      and result.number == @days_played()
+      and result.conditions == (old self).next_morning().conditions
+  }
 
-  // The carts are sent out by the plan for that morning, and the lanes are sorted out by it too.
+  // The plan stands. Its form for this morning sends the carts out, and sorts the day out by lane.
+  claim @plan == old @plan
   claim before make_rounds(_, worked, today, _) {
     today == (old self).next_morning()
       and worked == (old @plan).on_morning(today.conditions.absent_cart)
@@ -173,20 +179,13 @@ pub fn Game.play_day(edit self) -> Day {
     worked == (old @plan).on_morning((old self).next_morning().conditions.absent_cart)
   }
 
+  // The rounds, and the bags that they moved.
   claim if succeeds {
-    @days_played() == (old @books).size + 1 and result.number == @days_played()
-  }
-
-  // Every bag, old or new, is either at the transfer point or still waiting.
-  claim if succeeds {
-    every bag: Bag {
-      waiting(bag, @doorsteps) + delivered(bag, result.rounds)
-        == waiting(bag, (old self).next_morning().with_new_bags(old @doorsteps, old @habits))
-    }
-  }
-
-  claim if succeeds {
-    every round in result.rounds { is_honest(round, @ward, result.conditions.weather.pace) }
+    morning = (old self).next_morning()
+    has_honest_rounds(result, @ward, morning)
+      and loses_no_bag(result, morning.with_new_bags(old @doorsteps, old @habits), @doorsteps)
+      and takes_bags_only_at_open_doors(result, old @doorsteps, @doorsteps)
+      and clears_served_doors(result, @doorsteps)
   }
 
   // Each habit moves by what the day's record shows that its own household experienced.
@@ -198,109 +197,40 @@ pub fn Game.play_day(edit self) -> Day {
     }
   }
 
-  // A household is never counted as served while its bags are still there.
+  // The books gain just this day's tallies and lanes, and the earlier ones are left alone.
   claim if succeeds {
-    every household, doorstep in @doorsteps {
-      if result.experiences[household] is :collected(_, _) { doorstep.is_empty() }
-    }
-  }
-
-  // Just those who are home answer a knock, and everyone else keeps all of their bags.
-  claim if succeeds {
-    every round in result.rounds {
-      answered_by_those_home(round.visits, @ward, (old self).next_morning())
-    }
-  }
-
-  claim if succeeds {
-    every household, doorstep in @doorsteps {
-      (old @doorsteps)[household].is_prefix_of(doorstep)
-        or any round in result.rounds { opened_its_door(household, round.visits) }
-    }
-  }
-
-  // The books gain just this day's tallies, and the earlier ones are left alone.
-  claim if succeeds { @books == old @books + [result.tallies] }
-
-  // Each cart's tally comes from its own round, and from the households on its lanes that day.
-  claim if succeeds {
-    result.tallies.size == @plan.walks.size
-      and result.rounds.size == @plan.walks.size
-      and every cart, tally in result.tallies {
-        accounts_for_round(tally, result.rounds[cart])
-          and counts_cart_households(
-            tally,
-            along(
-              @plan.on_morning(result.conditions.absent_cart).walks[cart],
-              @ward,
-              result.experiences,
-            ),
-          )
-      }
-  }
-
-  // However the lanes are divided, no household pays twice, and none is collected from for free.
-  claim if succeeds {
-    result.tallies.sum(tally => tally.fees.units)
-      == 300 * result.experiences.count(experience => experience is :collected(_, _))
-  }
-
-  // The day has figures for every lane, and they add up to the same as the carts' do.
-  claim if succeeds {
-    result.lanes is some(lanes)
-      and lanes.size == @ward.streets.lanes.size
-      and every figure: Figure {
-        lanes.sum(lane => of_lane(figure, lane.tally))
-          == result.tallies.sum(tally => of_cart(figure, tally))
-      }
-  }
-
-  claim if succeeds {
-    result.lanes is some(lanes)
+    @books == old @books + [result.tallies]
+      and result.lanes is some(lanes)
       and is_entered(old @lane_books, @lane_books, (old @books).size, lanes)
   }
 
-  if @is_over() { fail YearIsOver {} }
-  morning = @next_morning()
-  plan = @plan.on_morning(morning.conditions.absent_cart)
-  var doorsteps = morning.with_new_bags(@doorsteps, @habits)
-  spec at_dawn = doorsteps
-  rounds = make_rounds(@ward, plan, morning, edit doorsteps)
-  prove every bag: Bag {
-    if bag.household >= @ward.households.size {
-      every round in rounds { not round.delivered.has(bag) }
-    }
-  } by {
-    came_from_a_doorstep(bag, at_dawn, doorsteps, rounds)
+  // What goes in the books is what happened.
+  claim if succeeds {
+    tallies_each_cart(result, @ward, @plan.on_morning(result.conditions.absent_cart))
+      and charges_each_collection_once(result)
+      and day_lanes_sum_to_carts(result, @ward)
   }
 
+  if @is_over() { fail YearIsOver {} }
+
+  // The households add their bags, and the carts go round.
+  morning = @next_morning()
+  plan = @plan.on_morning(morning.conditions.absent_cart)
+  @doorsteps = morning.with_new_bags(@doorsteps, @habits)
+  rounds = make_rounds(@ward, plan, morning, edit @doorsteps)
+
+  // Each household learns from its day.
   experiences = List.filled_by(@habits.size, household => experience_of(household, morning, rounds))
   @habits =
     List.filled_by(@habits.size, household => @habits[household].after(experiences[household]))
-  @doorsteps = doorsteps
-  tallies = List.filled_by(
-    rounds.size,
-    cart => Tally.of(rounds[cart], experiences_along(plan.walks[cart], @ward, experiences)),
-  )
-  prove every figure: Figure {
-    tallies.sum(tally => of_cart(figure, tally)) == of_ward(figure, experiences, rounds)
-  } by {
-    day_carts_sum_to_ward(figure, plan, @ward, experiences, rounds, tallies)
-  }
 
-  proof fees_add_up(experiences, rounds, tallies)
-
+  // The day goes in the books, by cart and by lane.
+  tallies = cart_tallies(@ward, plan, rounds, experiences)
   lanes = lane_days(@ward, plan, morning.conditions.absent_cart, rounds, experiences, @doorsteps)
   enter_lanes(edit @lane_books, @ward, @days_played(), lanes, experiences)
-  prove every figure: Figure {
-    if weekly_lanes_sum_to_days(figure, old @lane_books, @books) {
-      weekly_lanes_sum_to_days(figure, @lane_books, @books + [tallies])
-    }
-  } by {
-    lanes_still_sum_to_days(figure, old @lane_books, @lane_books, @books, tallies, lanes)
-  }
-
+  proof lanes_still_sum_to_days(old @lane_books, @lane_books, @books, tallies, lanes)
   @books.push(tallies)
+
   Day {
     number: @days_played(),
     conditions: morning.conditions,
@@ -309,6 +239,38 @@ pub fn Game.play_day(edit self) -> Day {
     tallies,
     lanes,
   }
+}
+
+// Sorts a day out by cart, as `lane_days` does by lane.
+fn cart_tallies(ward: Ward, plan: Plan, rounds: [Round], experiences: [Experience]) -> List<Tally> {
+  proved require experiences.size == ward.households.size and rounds.size == plan.walks.size
+  proved require every household in ward.households { household.lane < plan.lane_count }
+
+  claim result.size == rounds.size and every cart, tally in result {
+    accounts_for_round(tally, rounds[cart])
+      and counts_cart_households(tally, along(plan.walks[cart], ward, experiences))
+  }
+
+  claim every figure: Figure {
+    result.sum(tally => of_cart(figure, tally)) == of_ward(figure, experiences, rounds)
+  }
+
+  claim result.sum(tally => tally.fees.units)
+    == 300 * experiences.count(experience => experience is :collected(_, _))
+
+  tallies = List.filled_by(
+    rounds.size,
+    cart => Tally.of(rounds[cart], experiences_along(plan.walks[cart], ward, experiences)),
+  )
+  prove every figure: Figure {
+    tallies.sum(tally => of_cart(figure, tally)) == of_ward(figure, experiences, rounds)
+  } by {
+    day_carts_sum_to_ward(figure, plan, ward, experiences, rounds, tallies)
+  }
+
+  proof fees_add_up(experiences, rounds, tallies)
+
+  tallies
 }
 
 // What the day was like for the households on a walk's lanes.

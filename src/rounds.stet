@@ -115,6 +115,13 @@ pub fn make_rounds(
       or any round in result { opened_its_door(household, round.visits) }
   }
 
+  // A bag that's delivered had been waiting somewhere.
+  claim every round in result {
+    every bag in round.delivered {
+      any doorstep in old doorsteps { doorstep.has(bag) }
+    }
+  }
+
   var rounds = List<Round>()
   for cart, walk in plan.walks {
     stops = if morning.conditions.absent_cart == cart {

@@ -91,18 +91,6 @@ proof fn day_carts_sum_to_ward(
   }
 }
 
-// A bag that was delivered had been waiting somewhere, so it's from one of the ward's households.
-proof fn came_from_a_doorstep(bag: Bag, before: [List<Bag>], after: [List<Bag>], rounds: [Round]) {
-  require waiting(bag, after) + delivered(bag, rounds) == waiting(bag, before)
-  require every household, doorstep in before {
-    every each in doorstep { each.household == household }
-  }
-
-  claim if bag.household >= before.size {
-    every round in rounds { not round.delivered.has(bag) }
-  }
-}
-
 proof fn fees_add_up(experiences: [Experience], rounds: [Round], tallies: [Tally]) {
   require tallies.sum(tally => of_cart(:fees, tally)) == of_ward(:fees, experiences, rounds)
 

@@ -3,6 +3,28 @@ part of weeks
 
 // Adding a day to the books, and its lanes to their week, keeps the two in agreement.
 pub proof fn lanes_still_sum_to_days(
+  before: LaneBooks,
+  after: LaneBooks,
+  books: [List<Tally>],
+  tallies: List<Tally>,
+  lanes: [LaneDay],
+) {
+  require books.size < 364 and is_entered(before, after, books.size, lanes)
+  require every index, _ in before { 7 * index < books.size }
+  require every figure: Figure {
+    lanes.sum(lane => of_lane(figure, lane.tally)) == tallies.sum(tally => of_cart(figure, tally))
+  }
+
+  claim every figure: Figure {
+    if weekly_lanes_sum_to_days(figure, before, books) {
+      weekly_lanes_sum_to_days(figure, after, books + [tallies])
+    }
+  } by {
+    figure_still_sums_to_days(figure, before, after, books, tallies, lanes)
+  }
+}
+
+proof fn figure_still_sums_to_days(
   figure: Figure,
   before: LaneBooks,
   after: LaneBooks,
