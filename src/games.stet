@@ -6,8 +6,7 @@ import server/verbs { Verbs }
 import ./access
 import ./game { Game }
 import ./goal { goal_lane_served_percent, goal_served_percent, goal_sorted_percent }
-import ./room { room_for_games }
-import ./state { database }
+import ./state { database, room_for_games }
 import ./views { MorningView }
 import ./ward { Seed, WardSize }
 import ./weeks { leaves_no_lane_behind }

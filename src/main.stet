@@ -17,8 +17,7 @@ import ./clean_up
 import ./games
 import ./planning
 import ./playing
-import ./room { room_for_games }
-import ./state { database }
+import ./state { database, room_for_games }
 
 // With the claims in access.stet, this says that a saved row can only be read for its player.
 claim never uses private_rows.read_as except [access.viewer_for, access.writer_for]

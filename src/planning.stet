@@ -10,8 +10,7 @@ import ./clock { shift_end, shift_start, time_text }
 import ./game { Game }
 import ./map
 import ./plan { Leg, legs_by_name, PlanError }
-import ./room { room_for_games }
-import ./state { database }
+import ./state { database, room_for_games }
 import ./ward { early_leaving_time, late_opening_time, LaneKind, Routine, Ward }
 
 pub fn add_routes(edit router: http.Router<Text>) {

@@ -8,8 +8,7 @@ import server/verbs { Verbs }
 import ./access
 import ./game { Game, YearIsOver }
 import ./played { play_days, Played }
-import ./room { Room, room_for_games }
-import ./state { database, State }
+import ./state { database, Room, room_for_games, State }
 import ./views { DayLog, HouseholdView, WeekLanes, WeekReport }
 import ./weeks { days_per_week }
 

@@ -1,22 +1,21 @@
 // The stored data, and the rules that every change to it follows.
+part state/erasing, state/room
+
 import bytes
 import error
+import runtime
 import server/private_rows { Private }
 import server/saved_state { Tx }
 import server/store
 import ./access { Viewer }
 import ./game { Day, Game }
 import ./played { play_days }
-import ./room { Room }
-
-const max_games = 20
-const max_days_removed = 7  // by one change
 
 // A game's key is its player and its id, and a day's key adds its number. The days' records are
 // large and seldom read, so they aren't kept in memory. `erasing` has the deleted games whose days
 // are still to be erased, each with the time of its next turn.
 pub type State {
-  // Other modules can only save a game through the methods below, which keep it within the room.
+  // Other modules can only save a game through the methods that keep it within the room.
   pub readonly games: store.Table<(Text, Text), Private<Game>, store.InMemory, GameIndexes> =
     store.Table(),
   pub days: store.Table<(Text, Text, Int), Private<Day>, store.OnDisk> = store.Table(),
@@ -25,82 +24,9 @@ pub type State {
 
 pub State is store.Tables
 
-// Every game has the same key here, so the store keeps one total of their sizes.
-pub data GameIndexes { memory: store.Index<Text> }
-
-pub GameIndexes is store.Indexes<(Text, Text), Private<Game>> {
-  fn add_keys(edit self, _key: (Text, Text), row: Private<Game>) {
-    size = bytes.memory_size(row.read_for_index(@memory)) else panic("a game is plain data")
-    @memory.add_amount("all", Size(size))
-  }
-}
-
-pub data ErasingIndexes { due: store.Due }
-
-pub ErasingIndexes is store.Indexes<(Text, Text), Moment> {
-  fn add_keys(edit self, _key: (Text, Text), turn: Moment) { @due.add(turn) }
-}
-
 pub const database = saved_state.Database<State>.new()
 
-// This goes by the saved games alone. The process's own figure also moves with its caches and with
-// each restart, so by that one, deleting a game might make no room.
-pub fn State.bytes_of_games(self) -> Size { @games.sum_by(it => it.memory, "all") }
-
-pub fn State.add_game(edit self, player: Str, id: Str, take game: Game, room: Room) {
-  taken = @bytes_of_games()
-  @games.insert((player, id), Private(player, game))
-  @refuse_growth(taken, room)
-}
-
-pub fn State.save_game(edit self, player: Str, id: Str, take game: Game, room: Room) {
-  claim identical(@games.row((player, id)), some(Private(player, old game)))
-  claim @games.differs_only_at(old @games, (player, id))
-
-  taken = @bytes_of_games()
-  @games.put((player, id), Private(player, game))
-  @refuse_growth(taken, room)
-}
-
-// Failing undoes the whole change.
-fn State.refuse_growth(self, taken_before: Size, room: Room) {
-  if @bytes_of_games() > max(room.bytes, taken_before) {
-    fail error.with_client_message(
-      error.new(507, "games have filled their share of the memory limit", code: "memory"),
-      "The server is full. Delete a game to make room.",
-    )
-  }
-}
-
-pub fn State.remove_game(edit self, player: Str, id: Str) {
-  @games.remove((player, id))
-  @erasing.put((player, id), Moment.epoch())  // That's due at once, whatever the clock says.
-}
-
-// Erases the next few days of a game in `erasing`, and then lets the other games have a turn.
-pub fn State.erase_some_days(edit self, player: Str, id: Str) {
-  if @games.has((player, id)) { panic("only a deleted game is being erased") }
-  for done, (_, _, number) in @days.all().under((player, id)).limit(max_days_removed).keys() {
-    invariant @days.count_in(:all) >= (old @days).count_in(:all) - done
-
-    @days.remove((player, id, number))
-  }
-
-  if @days.count_under((player, id)) == 0 {
-    @erasing.remove((player, id))
-  } else {
-    _ = @erasing.update((player, id), turn => { turn += 1ms })
-  }
-}
-
-// Deletes one of a removed player's games, and returns false if there are none left.
-pub fn State.remove_next_game(edit self, player: Str) -> Bool {
-  // A new table won't compile until it's listed here.
-  State { games: _, days: _, erasing: _ } = self
-  [(_, id)] = @games.all().under(player).limit(1).keys() else return false
-  @remove_game(player, id)
-  true
-}
+const max_games = 20
 
 pub State is saved_state.Stored {
   keeps_members = true
