@@ -21,6 +21,14 @@ pub fn Leg.name(self, streets: Streets) -> Text {
   streets.name_between(@entrance(streets), @exit(streets))
 }
 
+// Looks up each cart's lanes by their names.
+pub fn read_legs(streets: Streets, named: [List<Text>], list: LaneList) -> List<List<Leg>> {
+  legs = legs_by_name(streets)
+  List.filled_by(named.size, cart => List.filled_by(named[cart].size, at => {
+    legs.get(named[cart][at]) else fail PlanError.no_such_lane(list, cart, at)
+  }))
+}
+
 // "A1-B1" and "B1-A1" are the same lane, walked in opposite directions.
 pub fn legs_by_name(streets: Streets) -> Map<Text, Leg> {
   Map.of(every_leg(streets), leg => (leg.name(streets), leg))
@@ -53,9 +61,12 @@ pub type Plan {
 pub Plan is store.Row
 pub Plan is Equal
 
+// A plan has two lists of lanes for each cart.
+pub type LaneList = walk | cover
+
 pub type PlanError =
   | wrong_number_of_walks
-  | no_such_lane
+  | no_such_lane(list: LaneList, cart: Size, at: Size)
   | lane_left_out(Size)
   | lane_repeated(Size)
   | no_such_household
@@ -80,7 +91,7 @@ pub fn Plan.new(
 
   lane_count = ward.streets.lanes.size
   if walks.size != ward.size.carts { fail PlanError.wrong_number_of_walks }
-  if walks.any(walk => walk.any(leg => leg.lane >= lane_count)) { fail PlanError.no_such_lane }
+  check_lanes_exist(lane_count, walks, :walk)
   if talks.any(household => household >= ward.households.size) { fail PlanError.no_such_household }
   for lane in 0..lane_count {
     times = walks.sum(walk => walk.count(leg => leg.lane == lane))
@@ -96,13 +107,25 @@ fn check_cover(lane_count: Size, walks: [List<Leg>], cover: [List<Leg>]) {
   claim succeeds == is_workable_cover(lane_count, walks, cover)
 
   if cover.size != walks.size { fail PlanError.wrong_number_of_covers }
-  if cover.any(legs => legs.any(leg => leg.lane >= lane_count)) { fail PlanError.no_such_lane }
+  check_lanes_exist(lane_count, cover, :cover)
   for cart, own in cover {
     for walked in walks[cart] {
       times = cover.sum(legs => legs.count(leg => leg.lane == walked.lane))
       if times > 1 + own.count(leg => leg.lane == walked.lane) {
         fail PlanError.lane_covered_twice(walked.lane)
       }
+    }
+  }
+}
+
+fn check_lanes_exist(lane_count: Size, lists: [List<Leg>], list: LaneList) {
+  claim succeeds == every legs in lists {
+    every leg in legs { leg.lane < lane_count }
+  }
+
+  for cart, legs in lists {
+    if legs.find_where(leg => leg.lane >= lane_count) is some(at) {
+      fail PlanError.no_such_lane(list, cart, at)
     }
   }
 }

@@ -12,7 +12,7 @@ test "a plan has a walk for each cart, and each lane once" {
   expect Plan(sample, [lanes], []) fails :wrong_number_of_walks
   expect Plan(sample, [copy lanes[1..], []], []) fails :lane_left_out(0)
   expect Plan(sample, [lanes, [Leg { lane: 3, is_backward: true }]], []) fails :lane_repeated(3)
-  expect Plan(sample, [lanes, [Leg { lane: lanes.size }]], []) fails :no_such_lane
+  expect Plan(sample, [lanes, [Leg { lane: lanes.size }]], []) fails :no_such_lane(:walk, 1, 0)
 }
 
 test "a plan has at most one talk with each household" {
@@ -25,7 +25,11 @@ test "cover has a list of real lanes for each cart" {
   expect Plan(sample, copy walks, []).cover_of(each(0, 1)).is_empty()
   expect Plan(sample, copy walks, [], [[], [last]]).cover_of(1) == [last]
   expect Plan(sample, copy walks, [], List.filled(each(0, 1, 3), [])) fails :wrong_number_of_covers
-  expect Plan(sample, copy walks, [], [[], [Leg { lane: last.lane + 1 }]]) fails :no_such_lane
+  expect Plan(sample, copy walks, [], [[], [Leg { lane: last.lane + 1 }]]) fails :no_such_lane(
+    :cover,
+    1,
+    0,
+  )
 }
 
 test "no lane can be taken on twice, but a cart may list its own" {

@@ -1,7 +1,6 @@
 // The routes for studying a ward and planning its walks.
 //
 // Players number carts and households from 1, and the game's own lists count from 0.
-import error
 import json { Json }
 import server/http { Request, Response, SignedIn }
 import server/verbs { Verbs }
@@ -9,7 +8,7 @@ import ./access
 import ./clock { shift_end, shift_start, time_text }
 import ./game { Game }
 import ./map
-import ./plan { Leg, legs_by_name, PlanError }
+import ./plan { PlanError, read_legs }
 import ./state { database, room_for_games }
 import ./ward { early_leaving_time, late_opening_time, LaneKind, Routine, Ward }
 
@@ -96,28 +95,21 @@ fn set_plan(caller: SignedIn<Text>, request: Request, id: Str, wanted: PlanView)
   room = room_for_games()
   database.write(request, caller, (state, tx) => {
     var game = access.game(state, access.writer_for(tx), id)
-    walks = read_legs(game.ward, wanted.walks, "walk")
-    cover = wanted.cover.map(named => read_legs(game.ward, named, "cover"))
-    game.replan(walks, wanted.talks.map(number => Size(number - 1)), cover) catch e {
-      return refusal(game.ward, e)
-    }
-
+    apply_plan(edit game, wanted) catch e { return refusal(game.ward, e) }
     state.save_game(tx.user_id, id, game, room)
     http.json_of(200, plan_view(game))
   })
 }
 
-fn read_legs(ward: Ward, named: [List<Text>], list_name: Literal) -> List<List<Leg>> {
-  legs = legs_by_name(ward.streets)
-  List.filled_by(named.size, cart => List.filled_by(named[cart].size, at => {
-    legs.get(named[cart][at]) else fail error.bad_request(
-      "Lane {at + 1} of {list_name} {cart + 1} isn't in this ward.",
-      code: "no_such_lane",
-    )
-  }))
+// A plan with several faults is refused for the first that's found, so the order here shows.
+fn apply_plan(edit game: Game, wanted: PlanView) {
+  walks = read_legs(game.ward.streets, wanted.walks, :walk)
+  cover = wanted.cover.map(named => read_legs(game.ward.streets, named, :cover))
+  game.replan(walks, wanted.talks.map(number => Size(number - 1)), cover)
 }
 
-// This has the shape of the server's other errors, whose messages can't hold a lane's name.
+// Every plan that can't be worked is refused by this reply, and not by failing. It has the shape of
+// the server's other errors, whose messages can't hold a lane's name.
 data Refusal is Json { error: Text, message: Text }
 
 fn refusal(ward: Ward, problem: PlanError) -> Response {
@@ -126,7 +118,8 @@ fn refusal(ward: Ward, problem: PlanError) -> Response {
       "wrong_number_of_walks",
       "Give each of the {ward.size.carts} carts a walk, even an empty one.",
     )
-    :no_such_lane => ("no_such_lane", "A lane isn't in this ward.")
+    :no_such_lane(list, cart, at) =>
+      ("no_such_lane", "Lane {at + 1} of {list.name} {cart + 1} isn't in this ward.")
     :lane_left_out(lane) => ("lane_left_out", "No cart walks {ward.streets.lane_name(lane)}.")
     :lane_repeated(lane) => ("lane_repeated", "{ward.streets.lane_name(lane)} is planned twice.")
     :no_such_household =>
