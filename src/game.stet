@@ -7,7 +7,7 @@ import ./bags { Bag }
 import ./habits { Experience, Habit }
 import ./lanes { lane_days, LaneDay, of_lane }
 import ./morning { Conditions, Morning }
-import ./plan { is_workable, Leg, Plan }
+import ./plan { is_workable, is_workable_cover, Leg, Plan }
 import ./rounds {
   answered_by_those_home, delivered, experience_of, is_honest, make_rounds, opened_its_door, Round,
   waiting,
@@ -97,23 +97,30 @@ pub fn Game.new(seed: Seed, size: WardSize) -> Game {
   }
 }
 
-// The plan stands, day after day, until it's replaced.
-pub fn Game.replan(
-  edit self,
-  take walks: List<List<Leg>>,
-  talks: [Size],
-  take cover: List<List<Leg>>? = none,
-) {
-  claim succeeds == is_workable(@ward, old walks, talks, old cover)
+// The plan stands, day after day, until it's replaced. The old plan's cover goes with it.
+pub fn Game.replan(edit self, take walks: List<List<Leg>>, talks: [Size]) {
+  claim succeeds == is_workable(@ward, old walks, talks)
   claim if fails { identical(self, old self) }
   claim @follows(old self)
   claim if succeeds {
     @plan.walks == old walks
-      and @plan.cover == (old cover else [])
       and every household: Size { @plan.talks.has(household) == talks.has(household) }
+      and every cart in 0..@ward.size.carts { @plan.cover_of(cart).is_empty() }
   }
 
-  @plan = Plan(@ward, walks, talks, cover)
+  @plan = Plan(@ward, walks, talks)
+}
+
+pub fn Game.arrange_cover(edit self, take cover: List<List<Leg>>) {
+  claim succeeds == is_workable_cover(@ward.streets.lanes.size, @plan.walks, old cover)
+  claim if fails { identical(self, old self) }
+  claim @follows(old self)
+  claim @plan.walks == old @plan.walks and @plan.talks == old @plan.talks
+  claim if succeeds {
+    every cart, legs in old cover { @plan.cover_of(cart) == legs }
+  }
+
+  @plan.arrange_cover(cover)
 }
 
 pub fn Game.days_played(self) -> Size { @books.size }

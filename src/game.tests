@@ -15,7 +15,8 @@ fn Game.replan_at_random(edit self, edit rng: Rng) {
   busy_carts = rng.between(1, walks.size)
   for leg in legs { walks[rng.below(busy_carts)].push(leg) }
   talks = List.filled_by(rng.below(20), _ => Size(rng.below(@habits.size)))
-  @replan(walks, talks, random_cover(walks, edit rng))
+  @replan(walks, talks)
+  @arrange_cover(random_cover(walks, edit rng))
 }
 
 // Puts most lanes in some cart's cover, either way round. Some are in their own cart's too.
@@ -234,7 +235,7 @@ test "a day with an absent collector passes inspection, whatever the cover" (
   if rng.below(2) == 0 {
     game.replan_at_random(edit rng)
   } else {
-    game.replan(game.plan.walks, [], random_cover(game.plan.walks, edit rng))
+    game.arrange_cover(random_cover(game.plan.walks, edit rng))
   }
 
   play_inspected_day(edit game)
@@ -246,9 +247,7 @@ test "cover changes nothing with nobody absent, and empty cover never does" (see
     game.replan_at_random(edit rng)
     var bare = copy game
     bare.replan(game.plan.walks, game.plan.talks)
-    if game.next_morning().conditions.absent_cart is not none {
-      game.replan(game.plan.walks, game.plan.talks, [[], []])
-    }
+    if game.next_morning().conditions.absent_cart is not none { game.arrange_cover([[], []]) }
 
     expect game.play_day() == bare.play_day()
     expect Game { ..game, plan: bare.plan } == bare

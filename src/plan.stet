@@ -40,9 +40,12 @@ fn every_leg(streets: Streets) -> List<Leg> {
 
 pub type Plan {
   pub readonly lane_count: Size,
-  pub readonly walks: List<List<Leg>>,       // one for each cart
-  pub readonly talks: List<Size>,            // households, in order of their indexes
-  pub readonly cover: List<List<Leg>> = [],  // one for each cart, unless the plan came without any
+  pub readonly walks: List<List<Leg>>,  // one for each cart
+  pub readonly talks: List<Size>,       // households, in order of their indexes
+  // This is `[]` until cover is arranged, as it is in plans saved before there was any, and from
+  // then on it has a list for each cart. Other modules use `cover_of`, which hides that. Don't fill
+  // in the `[]`: the game would grow, and a full server would then refuse the same plan again.
+  cover: List<List<Leg>> = [],
 }
   // Every lane is given to exactly one cart, once.
   claim every lane in 0..@lane_count {
@@ -73,14 +76,10 @@ pub type PlanError =
   | wrong_number_of_covers
   | lane_covered_twice(Size)
 
-pub fn Plan.new(
-  ward: Ward,
-  take walks: List<List<Leg>>,
-  talks: [Size],
-  take cover: List<List<Leg>>? = none,
-) -> Plan {
-  claim succeeds == is_workable(ward, old walks, talks, old cover)
-  claim if succeeds { result.cover == (old cover else []) }
+// A new plan has no cover.
+pub fn Plan.new(ward: Ward, take walks: List<List<Leg>>, talks: [Size]) -> Plan {
+  claim succeeds == is_workable(ward, old walks, talks)
+  claim if succeeds { result.cover.is_empty() }
   claim if succeeds {
     result.walks == old walks and result.lane_count == ward.streets.lanes.size
   }
@@ -99,8 +98,18 @@ pub fn Plan.new(
     if times > 1 { fail PlanError.lane_repeated(lane) }
   }
 
-  if cover is some(lists) { check_cover(lane_count, walks, lists) }
-  Plan { lane_count, walks, talks: Set.of(talks).keys().sorted(), cover: cover else [] }
+  Plan { lane_count, walks, talks: Set.of(talks).keys().sorted() }
+}
+
+// `cover` needs a list for each cart, even if that's empty.
+pub fn Plan.arrange_cover(edit self, take cover: List<List<Leg>>) {
+  claim succeeds == is_workable_cover(@lane_count, @walks, old cover)
+  claim if fails { identical(self, old self) }
+  claim if succeeds { @cover == old cover }
+  claim @walks == old @walks and @talks == old @talks and @lane_count == old @lane_count
+
+  check_cover(@lane_count, @walks, cover)
+  @cover = cover
 }
 
 fn check_cover(lane_count: Size, walks: [List<Leg>], cover: [List<Leg>]) {
@@ -188,12 +197,7 @@ pub fn Plan.cart_of(self, lane: Size) -> Size {
   @walks.find_where(walk => has_lane(walk, lane)) else panic("every lane has a cart")
 }
 
-pub spec fn is_workable(
-  ward: Ward,
-  walks: [List<Leg>],
-  talks: [Size],
-  cover: List<List<Leg>>?,
-) -> Bool {
+pub spec fn is_workable(ward: Ward, walks: [List<Leg>], talks: [Size]) -> Bool {
   walks.size == ward.size.carts
     and every walk in walks {
       every leg in walk { leg.lane < ward.streets.lanes.size }
@@ -202,11 +206,10 @@ pub spec fn is_workable(
     and every lane in 0..ward.streets.lanes.size {
       walks.sum(walk => walk.count(leg => leg.lane == lane)) == 1
     }
-    and if cover is some(lists) { is_workable_cover(ward.streets.lanes.size, walks, lists) }
 }
 
 // Each cart has a list of real lanes, and no absence would have a lane taken on twice.
-spec fn is_workable_cover(lane_count: Int, walks: [List<Leg>], cover: [List<Leg>]) -> Bool {
+pub spec fn is_workable_cover(lane_count: Int, walks: [List<Leg>], cover: [List<Leg>]) -> Bool {
   cover.size == walks.size
     and every legs in cover {
       every leg in legs { leg.lane < lane_count }

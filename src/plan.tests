@@ -6,6 +6,12 @@ fn all_lanes() -> List<Leg> {
   List.filled_by(sample.streets.lanes.size, lane => Leg { lane })
 }
 
+fn with_cover(ward: Ward, walks: [List<Leg>], take cover: List<List<Leg>>) -> Plan {
+  var plan = Plan(ward, copy walks, [])
+  plan.arrange_cover(cover)
+  plan
+}
+
 test "a plan has a walk for each cart, and each lane once" {
   lanes = all_lanes()
   expect Plan(sample, [lanes, []], []).walks == [lanes, []]
@@ -23,13 +29,10 @@ test "a plan has at most one talk with each household" {
 test "cover has a list of real lanes for each cart" {
   (walks, last) = ([all_lanes(), []], Leg { lane: all_lanes().size - 1, is_backward: true })
   expect Plan(sample, copy walks, []).cover_of(each(0, 1)).is_empty()
-  expect Plan(sample, copy walks, [], [[], [last]]).cover_of(1) == [last]
-  expect Plan(sample, copy walks, [], List.filled(each(0, 1, 3), [])) fails :wrong_number_of_covers
-  expect Plan(sample, copy walks, [], [[], [Leg { lane: last.lane + 1 }]]) fails :no_such_lane(
-    :cover,
-    1,
-    0,
-  )
+  expect with_cover(sample, walks, [[], [last]]).cover_of(1) == [last]
+  expect with_cover(sample, walks, List.filled(each(0, 1, 3), [])) fails :wrong_number_of_covers
+  beyond = Leg { lane: last.lane + 1 }
+  expect with_cover(sample, walks, [[], [beyond]]) fails :no_such_lane(:cover, 1, 0)
 }
 
 test "no lane can be taken on twice, but a cart may list its own" {
@@ -37,10 +40,10 @@ test "no lane can be taken on twice, but a cart may list its own" {
   walks = Plan.inherited(ward).walks
   leg = walks[1][0]
   back = Leg { ..leg, is_backward: not leg.is_backward }
-  expect Plan(ward, walks, [], [[leg], [], [back]]) fails PlanError.lane_covered_twice(leg.lane)
-  expect Plan(ward, walks, [], [[leg, back], [], []]) fails PlanError.lane_covered_twice(leg.lane)
-  expect Plan(ward, walks, [], [[leg], [leg], [leg]]) fails PlanError.lane_covered_twice(leg.lane)
-  expect Plan(ward, walks, [], [[leg], [leg, back], []]).cover == [[leg], [leg, back], []]
+  expect with_cover(ward, walks, [[leg], [], [back]]) fails PlanError.lane_covered_twice(leg.lane)
+  expect with_cover(ward, walks, [[leg, back], [], []]) fails PlanError.lane_covered_twice(leg.lane)
+  expect with_cover(ward, walks, [[leg], [leg], [leg]]) fails PlanError.lane_covered_twice(leg.lane)
+  expect with_cover(ward, walks, [[leg], [leg, back], []]).cover == [[leg], [leg, back], []]
 }
 
 test "a lane is named by its corners, in the order that they're passed" {

@@ -73,9 +73,8 @@ fn show_map(caller: SignedIn<Text>, request: Request, id: Str) -> Response {
 
 type Number = Size where it >= 1
 
-// A player can edit what they get, and send it back. `cover` is only none in a request.
-data PlanView { walks: List<List<Text>>, talks: List<Number> = [], cover: List<List<Text>>? }
-PlanView is Json { null_is_none = false }
+// A player can edit what they get, and send it back. It always has a list of cover for each cart.
+data PlanView is Json { walks: List<List<Text>>, talks: List<Number>, cover: List<List<Text>> }
 
 fn plan_view(game: Game) -> PlanView {
   PlanView {
@@ -91,7 +90,12 @@ fn show_plan(caller: SignedIn<Text>, request: Request, id: Str) -> PlanView {
   database.read(request, state => plan_view(access.game(state, access.viewer_for(caller), id)))
 }
 
-fn set_plan(caller: SignedIn<Text>, request: Request, id: Str, wanted: PlanView) -> Response {
+// A request says "no cover" by leaving `cover` out. If it's there, it needs a list for each cart,
+// so `[]` is refused.
+data NewPlan { walks: List<List<Text>>, talks: List<Number> = [], cover: List<List<Text>>? }
+NewPlan is Json { null_is_none = false }
+
+fn set_plan(caller: SignedIn<Text>, request: Request, id: Str, wanted: NewPlan) -> Response {
   room = room_for_games()
   database.write(request, caller, (state, tx) => {
     var game = access.game(state, access.writer_for(tx), id)
@@ -101,11 +105,13 @@ fn set_plan(caller: SignedIn<Text>, request: Request, id: Str, wanted: PlanView)
   })
 }
 
-// A plan with several faults is refused for the first that's found, so the order here shows.
-fn apply_plan(edit game: Game, wanted: PlanView) {
+// A plan with several faults is refused for the first that's found, so the order here shows. A
+// failure may leave `game` half changed, so don't save it then.
+fn apply_plan(edit game: Game, wanted: NewPlan) {
   walks = read_legs(game.ward.streets, wanted.walks, :walk)
   cover = wanted.cover.map(named => read_legs(game.ward.streets, named, :cover))
-  game.replan(walks, wanted.talks.map(number => Size(number - 1)), cover)
+  game.replan(walks, wanted.talks.map(number => Size(number - 1)))
+  if take cover is some(lists) { game.arrange_cover(lists) }
 }
 
 // Every plan that can't be worked is refused by this reply, and not by failing. It has the shape of

@@ -70,6 +70,11 @@ test "cover that can't be worked is refused, and the standing plan stays" {
       expect refused.text_at("message") == message
     }
 
+    // Good walks and talks aren't saved without the cover that they came with.
+    new_walks = plan_of(ann, game).walks.reversed()
+    expect send_plan(ann, game, SentPlan { walks: new_walks, talks: [1], cover: [[]] }).status()
+      == 400
+
     null_cover = standing.body.replace(json.encode(usual_cover), "null")
     expect ann.put("{game}/plan", null_cover).status() == 400
     expect ann.get("{game}/plan").body == standing.body
