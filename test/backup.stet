@@ -1,19 +1,13 @@
 // Makes a backup of the built server and restores it, by running README.md's own commands.
 import exec
 import ./shared/player { Game, log_in, new_game, play_week, sign_up, small_ward }
+import ./shared/readme { code_lines }
 import ./shared/server { start, stop }
-
-const readme: Str = embed "../README.md"
 
 fn run(line: Str) { _ = exec.output(exec.any_shell("sh", line)) }
 
-// Runs the indented lines of the section that has this heading.
 fn follow(heading: Str) {
-  (_, after) = readme.cut_text("\n### {heading}\n")
-  (section, _) = (after else panic("README.md has no section on {heading}")).cut_text("\n#")
-  for line in section.lines() {
-    if line.starts_with("    ") { run(line) }
-  }
+  for line in code_lines(heading, "sh") { run(line) }
 }
 
 fn main() {
